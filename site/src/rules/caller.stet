@@ -1,0 +1,68 @@
+// The caller decides when a race is over. It's told how the counted ballots were cast, but only how
+// many are uncounted. This file imports nothing, so it has no way to look inside a batch.
+
+pub type Side = amber | cyan
+pub type Verdict = open | called(Side) | tied
+
+// All that's known about a race at one moment of the night.
+pub data Returns { amber: Size, cyan: Size, uncounted: Size }
+
+pub fn Side.rival(self) -> Side {
+  if self == :amber { :cyan } else { :amber }
+}
+
+pub fn Returns.votes(self, side: Side) -> Int {
+  if side == :amber { @amber } else { @cyan }
+}
+
+pub fn Returns.counted(self) -> Int { @amber + @cyan }
+pub fn Returns.total(self) -> Int { @amber + @cyan + @uncounted }
+
+// This is negative for the side that's behind.
+pub fn Returns.lead(self, side: Side) -> Int { @votes(side) - @votes(side.rival()) }
+
+pub fn Returns.leader(self) -> Side? {
+  if @amber > @cyan { Side.amber } else if @cyan > @amber { Side.cyan } else { none }
+}
+
+pub fn call(returns: Returns) -> Verdict {
+  claim (result == :called(:amber)) == (returns.amber - returns.cyan > returns.uncounted)
+  claim (result == :called(:cyan)) == (returns.cyan - returns.amber > returns.uncounted)
+  claim (result == :tied) == (returns.uncounted == 0 and returns.amber == returns.cyan)
+
+  match returns.leader() {
+    some(side) if returns.lead(side) > returns.uncounted => :called(side)
+    none if returns.uncounted == 0 => :tied
+    else => :open
+  }
+}
+
+// The fewest and the most ballots that a side could end the night with.
+pub data Band { least: Int, most: Int }
+
+pub fn Returns.band(self, side: Side) -> Band {
+  Band { least: @votes(side), most: @votes(side) + @uncounted }
+}
+
+// Whether counting more of the ballots, however they were cast, could turn `now` into `later`.
+pub spec fn can_become(now: Returns, later: Returns) -> Bool {
+  now.amber <= later.amber
+    and now.cyan <= later.cyan
+    and now.amber + now.cyan + now.uncounted == later.amber + later.cyan + later.uncounted
+}
+
+pub proof fn no_ballots_can_overturn_a_call(now: Returns, later: Returns) {
+  require can_become(now, later)
+  claim call(now) == :open or call(later) == call(now)
+}
+
+pub proof fn the_band_only_narrows(now: Returns, later: Returns, side: Side) {
+  require can_become(now, later)
+  claim now.band(side).least <= later.band(side).least
+  claim later.band(side).most <= now.band(side).most
+}
+
+pub proof fn the_band_is_just_the_possible_results(now: Returns, end: Returns, side: Side) {
+  require end.uncounted == 0 and end.amber + end.cyan == now.amber + now.cyan + now.uncounted
+  claim can_become(now, end) == (now.band(side).least <= end.votes(side) <= now.band(side).most)
+}
