@@ -1,0 +1,90 @@
+// A night is one order in which to count an election's batches. A moment of the night is the number
+// of batches that have been counted by then.
+import ./caller { Returns, call, can_become }
+import ./election { Batch, Race, max_batches, max_votes }
+
+pub type Night { pub readonly cast: List<Batch>, pub readonly order: List<Batch> }
+  // Every batch that was cast is counted exactly once.
+  claim is_permutation(@order, @cast)
+  claim @order.size <= max_batches
+
+// Counts the batches in the order of their `ids`, and then any that aren't listed. The ids only
+// rank the batches, so even a list that's stale or made up can't add or lose a ballot.
+pub fn Night.new(cast: [Batch], ids: [Int]) -> Night {
+  require cast.size <= max_batches
+  claim result.cast == cast
+
+  Night { cast: copy cast, order: cast.sorted_by(batch => ids.find(batch.id) else ids.size) }
+}
+
+pub fn Night.ids(self) -> List<Int> { @order.map(batch => batch.id) }
+
+// The moment when the last batch has been counted.
+pub fn Night.end(self) -> Size { @order.size }
+
+// What the caller is told about a race at this moment.
+pub fn Night.returns(self, race: Race, moment: Size) -> Returns {
+  require moment <= @order.size
+  claim never panics
+
+  proof sum_bounds(@order[..moment], batch => amber_in(race, batch), 0, max_votes)
+  proof sum_bounds(@order[..moment], batch => cyan_in(race, batch), 0, max_votes)
+  proof sum_bounds(@order[moment..], batch => ballots_in(race, batch), 0, 2 * max_votes)
+  Returns {
+    amber: @order[..moment].sum(batch => amber_in(race, batch)),
+    cyan: @order[..moment].sum(batch => cyan_in(race, batch)),
+    uncounted: @order[moment..].sum(batch => ballots_in(race, batch)),
+  }
+}
+
+pub fn Night.totals(self, race: Race) -> Returns { @returns(race, @end()) }
+
+fn amber_in(race: Race, batch: Batch) -> Int {
+  if race.includes(batch) { batch.amber } else { 0 }
+}
+
+fn cyan_in(race: Race, batch: Batch) -> Int {
+  if race.includes(batch) { batch.cyan } else { 0 }
+}
+
+fn ballots_in(race: Race, batch: Batch) -> Int {
+  if race.includes(batch) { batch.size() } else { 0 }
+}
+
+pub proof fn the_totals_are_the_ballots_cast(night: Night, race: Race) {
+  claim night.totals(race).amber == night.cast.sum(batch => amber_in(race, batch))
+  claim night.totals(race).cyan == night.cast.sum(batch => cyan_in(race, batch))
+  claim night.totals(race).uncounted == 0
+}
+
+pub proof fn every_order_ends_with_the_same_totals(one: Night, other: Night, race: Race) {
+  require one.cast == other.cast
+  claim one.totals(race) == other.totals(race)
+}
+
+pub proof fn counting_only_moves_ballots(night: Night, race: Race, now: Size, later: Size) {
+  require now <= later <= night.end()
+  claim can_become(night.returns(race, now), night.returns(race, later))
+
+  if now < later { counting_only_moves_ballots(night, race, now, later - 1) }
+}
+
+pub proof fn a_call_is_never_reversed(night: Night, race: Race, now: Size, later: Size) {
+  require now <= later <= night.end()
+  require call(night.returns(race, now)) != :open
+  claim call(night.returns(race, later)) == call(night.returns(race, now))
+
+  counting_only_moves_ballots(night, race, now, later)
+}
+
+// If two nights differ only in how their uncounted ballots were cast, the caller is told the same.
+pub proof fn uncounted_ballots_are_secret(one: Night, other: Night, race: Race, moment: Size) {
+  require moment <= one.end() and one.end() == other.end()
+  require one.order[..moment] == other.order[..moment]
+  require every at in moment..one.end() {
+    one.order[at].district == other.order[at].district
+      and one.order[at].size() == other.order[at].size()
+  }
+
+  claim one.returns(race, moment) == other.returns(race, moment)
+}
