@@ -1,0 +1,45 @@
+// The story of a night is all that the counting order can change: who led, by how much, and when
+// the result became certain.
+import ./caller { Returns, Side, call }
+import ./election { Race }
+import ./night { Night, a_call_is_never_reversed }
+
+// A race's returns at every moment, from before the first batch to after the last.
+pub fn timeline(night: Night, race: Race) -> List<Returns> {
+  List.filled_by(night.end() + 1, moment => night.returns(race, moment))
+}
+
+// The first moment at which the race is called. A tie is only certain when its last ballot is in.
+pub fn certain_at(night: Night, race: Race) -> Size {
+  claim result <= night.end()
+  claim call(night.returns(race, result)) != :open
+  claim call(night.returns(race, result)) == call(night.totals(race))
+  claim every earlier in 0..result { call(night.returns(race, earlier)) == :open }
+
+  for moment in 0..night.end() {
+    if call(night.returns(race, moment)) != :open {
+      proof a_call_is_never_reversed(night, race, moment, night.end())
+      return moment
+    }
+  }
+
+  night.end()
+}
+
+// This is 0 for a side that never leads.
+pub fn biggest_lead(night: Night, side: Side) -> Int {
+  var biggest = 0
+  for returns in timeline(night, :overall) { biggest = max(biggest, returns.lead(side)) }
+  biggest
+}
+
+// How often the lead passes from one side to the other. Drawing level isn't a change.
+pub fn lead_changes(night: Night) -> Int {
+  leaders = timeline(night, :overall).filter_map(returns => returns.leader())
+  var changes = 0
+  for at in 1..leaders.size {
+    if leaders[at] != leaders[at - 1] { changes += 1 }
+  }
+
+  changes
+}

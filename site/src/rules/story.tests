@@ -1,0 +1,34 @@
+import ./election { Batch }
+import ./fixtures { small_election }
+
+fn night_of(votes: [(u8, u8)]) -> Night {
+  cast = List.filled_by(votes.size, id => {
+    Batch { id, district: 0, kind: :town, amber: votes[id].0, cyan: votes[id].1 }
+  })
+
+  Night(cast, [])
+}
+
+test "two orders tell different stories" {
+  // Ann's lead goes -100, -140, -20, 40, 40.
+  comeback = Night(small_election().batches, [1, 2, 3, 4, 5])
+  expect biggest_lead(comeback, :cyan) == 140 and biggest_lead(comeback, :amber) == 40
+  expect lead_changes(comeback) == 1
+  expect certain_at(comeback, :overall) == 4
+  expect certain_at(comeback, :district(0)) == 3
+
+  // Here it goes 120, 180, 180, 80, 40. The lead of 80 isn't enough, since 80 are uncounted.
+  landslide = Night(small_election().batches, [3, 4, 5, 1, 2])
+  expect biggest_lead(landslide, :cyan) == 0 and biggest_lead(landslide, :amber) == 180
+  expect lead_changes(landslide) == 0
+  expect certain_at(landslide, :overall) == 5
+}
+
+test "the lead changes only when it reaches the other side" {
+  expect lead_changes(night_of([(2, 0), (0, 2), (1, 0)])) == 0
+  expect lead_changes(night_of([(2, 0), (0, 2), (0, 1)])) == 1
+}
+
+test "a tie is certain only at the last ballot" {
+  expect certain_at(night_of([(9, 0), (0, 8), (0, 1)]), :overall) == 3
+}
