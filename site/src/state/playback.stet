@@ -1,0 +1,34 @@
+// How far the night in the tray has got.
+import ./darkroom
+
+const time_per_batch = 900ms
+
+// The page opens partway through a night, so that there's already something in the tray.
+var position: Size = darkroom.night.end() / 2
+
+pub var is_playing = false
+
+// The election may have lost batches since the position was set.
+pub live moment: Size = min(@position, darkroom.night.end())
+pub live is_over = @moment == darkroom.night.end()
+
+pub fn go_to(wanted: Int) {
+  @is_playing = false
+  @position = wanted.clamp(0, darkroom.night.end())
+}
+
+pub fn play_or_pause() {
+  if @is_over { @position = 0 }
+  @is_playing = not @is_playing
+}
+
+task count_batches {
+  run while @is_playing
+
+  while not @is_over {
+    await sleep(time_per_batch)
+    @position = min(@moment + 1, darkroom.night.end())
+  }
+
+  @is_playing = false
+}

@@ -1,0 +1,22 @@
+.scoreboard { display: flex; flex-direction: column; gap: 0.8rem; min-width: 0 }
+header { display: flex; flex-wrap: wrap; align-items: center; gap: 0.5rem 0.8rem }
+
+.clock {
+  min-width: 8.6rem;
+  padding: 0.1rem 0.6rem;
+  border: 1px solid #3d1512;
+  border-radius: 6px;
+  background: #080303;
+  color: #ff6a55;
+  font: 700 1.5rem/1.4 var(--typed);
+  text-align: right;
+  text-shadow: 0 0 12px #ff3b22;
+}
+
+.progress, .reason, dt { color: var(--muted-foreground); font-size: 0.875rem }
+.headline { font-size: 1.75rem; overflow-wrap: anywhere }
+
+.tallies { display: grid; grid-template-columns: repeat(3, minmax(0, 1fr)); gap: 0.8rem; margin: 0 }
+.tallies div { padding-top: 0.25rem; border-top: 2px solid var(--tone, #6b5550) }
+dt { overflow: hidden; text-overflow: ellipsis; white-space: nowrap }
+dd { margin: 0; color: var(--tone, inherit); font: 700 clamp(1rem, 1.8vw, 1.4rem) var(--typed) }
