@@ -18,13 +18,15 @@
 
 /* The only light is the red safelight above the bench. */
 body {
+  min-height: 100dvh;
   background: radial-gradient(70rem 38rem at 28% -6rem, #5c140d, transparent) no-repeat #130908;
 }
 
 .room { max-width: 84rem; margin: 0 auto; padding: 1rem clamp(0.75rem, 2.5vw, 2rem) 4rem; background: none }
 .room > main { display: grid; grid-template-columns: minmax(0, 1fr); gap: 1.25rem }
 
-h1, h2 { font-weight: 500; letter-spacing: 0 }
+h1, h2, h3 { margin: 0; font-family: var(--font-heading); font-weight: 500; letter-spacing: 0 }
+p { margin: 0 }
 
 .masthead, .section-head {
   display: flex;

@@ -1,6 +1,7 @@
 import widgets/tooltips
 import ./views/scoreboard { Scoreboard }
 import ./views/transport { Transport }
+import ./views/tray { Tray }
 
 view Page() {
   <div class="room dark">
@@ -13,6 +14,7 @@ view Page() {
     <main>
       <div class="bench">
         <div class="stack">
+          <Tray/>
           <Transport/>
         </div>
         <Scoreboard/>

@@ -1,5 +1,5 @@
 import json
-import test_tabs { BrowserTab, css, open_tab }
+import test_tabs { BrowserTab, TestColor, css, open_tab }
 import ../rules/fixtures { small_election }
 import ../rules/work { Work }
 
@@ -16,3 +16,13 @@ pub fn open_small() -> BrowserTab { open_with(Work { election: small_election() 
 
 pub fn text_of(tab: BrowserTab, selector: Str) -> Text { tab.texts(css(selector)).join(" | ") }
 pub fn tallies(tab: BrowserTab) -> Text { text_of(tab, ".tallies dd") }
+
+// The color at a point that's given in fractions of a canvas's width and height.
+pub fn color_in(tab: BrowserTab, canvas: Str, across: F64, down: F64) -> TestColor {
+  box = tab.bounding_box(css(canvas))
+  tab.color_at(css(canvas), across * box.width, down * box.height)
+}
+
+pub fn hue(color: TestColor) -> Text {
+  if color.b > color.r { "cyan" } else if color.r > color.b + 55 { "amber" } else { "paper" }
+}

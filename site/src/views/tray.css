@@ -1,0 +1,20 @@
+.tray { position: relative; container-type: inline-size }
+canvas { display: block; width: 100%; border-radius: 4.2cqw; box-shadow: 0 14px 36px #000b }
+
+.label {
+  position: absolute;
+  display: flex;
+  align-items: center;
+  gap: 0.2em;
+  width: auto;
+  min-height: 0;
+  padding: 0.1em 0.45em;
+  border-radius: 2px;
+  background: #fbf5e9dd;
+  color: var(--ink);
+  font: 700 max(0.5rem, 1.65cqw) / 1.4 var(--typed);
+  white-space: nowrap;
+  translate: -50% 2.2cqw;
+}
+
+.label:is(.amber, .cyan) { background: var(--print-tone); color: white }
