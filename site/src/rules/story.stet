@@ -26,6 +26,15 @@ pub fn certain_at(night: Night, race: Race) -> Size {
   night.end()
 }
 
+// When the race was called, if that has happened by `now`.
+pub fn called_by(night: Night, race: Race, now: Size) -> Size? {
+  require now <= night.end()
+  claim (result is none) == (call(night.returns(race, now)) == :open)
+  claim if result is some(moment) { moment <= now }
+
+  if call(night.returns(race, now)) == :open { none } else { certain_at(night, race) }
+}
+
 // This is 0 for a side that never leads.
 pub fn biggest_lead(night: Night, side: Side) -> Int {
   var biggest = 0

@@ -38,3 +38,12 @@ pub fn reason(returns: Returns) -> Text {
 
   "Called: a lead of {lead} exceeds {uncounted} uncounted."
 }
+
+// The two ends of the band.
+pub fn possible(election: Election, returns: Returns) -> Text {
+  band = returns.band(:amber)
+  lowest = margin(election, 2 * band.least - returns.total())
+  highest = margin(election, 2 * band.most - returns.total())
+  if returns.uncounted == 0 { return "Final result: {lowest}" }
+  "Still possible: from {lowest} to {highest}"
+}

@@ -1,4 +1,5 @@
-// How far the night in the tray has got.
+// How far the night in the tray has got, and which race is being watched.
+import ../rules/election { Race }
 import ./darkroom
 
 const time_per_batch = 900ms
@@ -11,6 +12,18 @@ pub var is_playing = false
 // The election may have lost batches since the position was set.
 pub live moment: Size = min(@position, darkroom.night.end())
 pub live is_over = @moment == darkroom.night.end()
+
+var chosen_district: Size? = none
+
+pub live race: Race = match @chosen_district {
+  some(index) if index < darkroom.election.districts.size => :district(index)
+  else => :overall
+}
+
+// Choosing the district that's already being watched goes back to the whole election.
+pub fn watch(district: Size?) {
+  @chosen_district = if district == @chosen_district { none } else { district }
+}
 
 pub fn go_to(wanted: Int) {
   @is_playing = false

@@ -1,4 +1,4 @@
-.scoreboard { display: flex; flex-direction: column; gap: 0.8rem; min-width: 0 }
+.scoreboard { display: flex; flex-direction: column; gap: 0.6rem; min-width: 0 }
 header { display: flex; flex-wrap: wrap; align-items: center; gap: 0.5rem 0.8rem }
 
 .clock {
@@ -20,3 +20,15 @@ header { display: flex; flex-wrap: wrap; align-items: center; gap: 0.5rem 0.8rem
 .tallies div { padding-top: 0.25rem; border-top: 2px solid var(--tone, #6b5550) }
 dt { overflow: hidden; text-overflow: ellipsis; white-space: nowrap }
 dd { margin: 0; color: var(--tone, inherit); font: 700 clamp(1rem, 1.8vw, 1.4rem) var(--typed) }
+
+.race { flex: 1; font-weight: 600 }
+figure { margin: 0 }
+.paper { padding: 0.5rem 0.5rem 0.2rem; border-radius: 2px; background: var(--paper); box-shadow: 0 8px 24px #0009 }
+
+/* The caption is also the chart's key. */
+figcaption { margin-top: 0.45rem; font-size: 0.85rem }
+figcaption p { display: flex; align-items: center; gap: 0.5rem }
+figcaption p::before { content: ""; flex: none; width: 1.1rem }
+.possible { color: var(--foreground) }
+.possible::before { height: 0.8rem; background: linear-gradient(#eaaa66 50%, #759fc2 50%) }
+.share::before { height: 0.8rem; background: linear-gradient(var(--ink), var(--ink)) center / 100% 2px no-repeat var(--paper) }

@@ -1,15 +1,31 @@
+import ../picture/paint_band { Chart }
 import ../rules/caller { Returns, Side }
+import ../rules/story
 import ../rules/words
 import ../state/darkroom
 import ../state/playback
+import ./band { Band }
 
 pub view Scoreboard() {
-  live returns = darkroom.night.returns(:overall, playback.moment)
+  live returns = darkroom.night.returns(playback.race, playback.moment)
+  live chart = Chart {
+    timeline: story.timeline(darkroom.night, playback.race),
+    moment: playback.moment,
+    certain_at: story.called_by(darkroom.night, playback.race, playback.moment),
+  }
 
   <section class="scoreboard" aria-label="Returns">
     <header>
       <p class="clock">{words.clock(playback.moment)}</p>
-      <p class="progress">"{playback.moment} of {darkroom.night.end()} batches in"</p>
+      if playback.race is :district(index) {
+        <p class="race">"{darkroom.election.districts[index]} only"</p>
+        <button class="small" on.click={playback.watch(none)}>"Watch all districts"</button>
+      } else {
+        <p class="race">{darkroom.election.place}</p>
+        <p class="progress">
+          "{playback.moment} of {darkroom.night.end().with_noun("batch", "batches")} in"
+        </p>
+      }
     </header>
     <div>
       <h2 class="headline" aria-live="polite">{words.headline(darkroom.election, @returns)}</h2>
@@ -20,6 +36,13 @@ pub view Scoreboard() {
       <Tally side={:cyan} returns={@returns}/>
       <div><dt>"Uncounted"</dt><dd>{@returns.uncounted.with_commas()}</dd></div>
     </dl>
+    <figure>
+      <div class="paper"><Band chart={@chart}/></div>
+      <figcaption>
+        <p class="possible">{words.possible(darkroom.election, @returns)}</p>
+        <p class="share">"How the ballots counted so far are split"</p>
+      </figcaption>
+    </figure>
   </section>
 }
 

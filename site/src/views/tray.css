@@ -18,3 +18,5 @@ canvas { display: block; width: 100%; border-radius: 4.2cqw; box-shadow: 0 14px 
 }
 
 .label:is(.amber, .cyan) { background: var(--print-tone); color: white }
+.label:hover { outline: 1px solid var(--ink) }
+.label[aria-pressed="true"] { outline: 3px solid #c21807; outline-offset: 1px }

@@ -72,8 +72,10 @@ view Label(district: Size, town: Point) {
   verdict = call(darkroom.night.returns(:district(district), playback.moment))
   name = darkroom.election.districts.get(district) else return
 
-  <span
-    class="label"
+  <button
+    class="label plain"
+    aria-pressed={playback.race == :district(district)}
+    on.click={playback.watch(district)}
     class.amber={verdict == :called(:amber)}
     class.cyan={verdict == :called(:cyan)}
     style.left="{(town.x + paint_tray.inset) / paint_tray.width * 100.0}%"
@@ -82,5 +84,5 @@ view Label(district: Size, town: Point) {
     if verdict is :called(_) { <Icon name={icons.check}/> }
     if verdict == :tied { <Icon name={icons.equal}/> }
     {name}
-  </span>
+  </button>
 }

@@ -1,0 +1,43 @@
+import browser
+import ../picture/ink
+import ../picture/paint_band { Chart }
+import ../rules/words
+import ../state/darkroom
+
+pub view Band(chart: Chart) {
+  var canvas: HTMLCanvasElement? = none
+  live end: Size = chart.timeline.size - 1
+
+  task paint {
+    run while @canvas is not none
+    restart on chart
+
+    pen = ink.fresh_pen(@canvas else return, paint_band.width) else return
+    paint_band.paint(pen, chart)
+  }
+
+  <div class="band">
+    <div class="plot">
+      <canvas
+        width="1000"
+        height="460"
+        role="img"
+        aria-label="The band of possible results, up to {words.clock(chart.moment)}"
+        on.mount={@canvas = element}
+      ></canvas>
+      <span class="edge amber">"▲ {darkroom.election.amber_name}"</span>
+      <span class="edge middle">"tie"</span>
+      <span class="edge cyan">"▼ {darkroom.election.cyan_name}"</span>
+      if chart.certain_at is some(moment) {
+        <span
+          class="certain"
+          class.early={moment * 2 < @end}
+          style.left="{F64(moment * 100) / F64(@end)}%"
+        >
+          "Certain at {words.clock(moment)}"
+        </span>
+      }
+    </div>
+    <div class="hours"><span>{words.clock(0)}</span><span>{words.clock(@end)}</span></div>
+  </div>
+}

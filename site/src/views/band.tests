@@ -1,0 +1,39 @@
+import test_tabs { BrowserTab, css }
+import ./visit { color_in, hue, open_small, tallies, text_of }
+
+with test_tabs
+
+const chart = ".scoreboard canvas"
+
+// The hues down the chart, at these percentages of the ballots for Ann.
+fn hues(tab: BrowserTab, across: F64, percents: [F64]) -> Text {
+  percents.map(percent => hue(color_in(tab, chart, across, 1.0 - percent / 100.0))).join(" ")
+}
+
+test "the band covers just the results that are still possible" {
+  set_time_limit(2m)
+  tab = open_small()
+  expect text_of(tab, ".possible") == "Still possible: from Cyd by 440 to Ann by 160"
+  expect text_of(tab, ".certain") == ""
+
+  // After two batches Ann can end with 6% to 66%, and has 15% of what's counted.
+  expect hues(tab, 0.395, [69.0, 63.0, 9.0, 3.0]) == "paper amber cyan paper"
+  expect color_in(tab, chart, 0.4, 0.85).r < 60
+
+  // After three she can end with 38% to 58%, and the fourth makes her certain to win.
+  tab.click("Skip to the end")
+  expect hues(tab, 0.6, [61.0, 55.0, 41.0, 35.0]) == "paper amber cyan paper"
+  expect text_of(tab, ".certain") == "Certain at 9:00 pm"
+  expect color_in(tab, chart, 0.8, 0.25).g < 60
+  expect text_of(tab, ".possible") == "Final result: Ann by 40"
+}
+
+test "a district on the map has its own returns and band" {
+  tab = open_small()
+  tab.click(css(".label", text: "South"))
+  expect tallies(tab) == "10 | 110 | 80"
+  expect text_of(tab, ".race, .headline, .certain") == "South only | Cyd wins | Certain at 8:15 pm"
+  expect text_of(tab, ".possible") == "Still possible: from Cyd by 180 to Cyd by 20"
+  tab.click("Watch all districts")
+  expect tallies(tab) == "30 | 170 | 300"
+}
