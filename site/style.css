@@ -39,6 +39,7 @@ p { margin: 0 }
 
 .masthead h1 { font-size: 1.9rem; text-shadow: 0 0 24px #ff4a2e88 }
 .masthead p, .section-head p { margin: 0; color: #cdb3ab; font-size: 0.9rem }
+.section-head hgroup { display: flex; flex-flow: row wrap; align-items: baseline; gap: 0 1rem }
 .section-head h2 { font-size: 1.35rem }
 
 .bench { display: grid; grid-template-columns: minmax(0, 4fr) minmax(0, 3fr); gap: 1rem 2rem; --gap: 0.6rem }

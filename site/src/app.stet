@@ -1,16 +1,13 @@
 import widgets/tooltips
+import ./views/masthead { Masthead }
 import ./views/scoreboard { Scoreboard }
+import ./views/strip { Strip }
 import ./views/transport { Transport }
 import ./views/tray { Tray }
 
 view Page() {
   <div class="room dark">
-    <header class="masthead">
-      <hgroup>
-        <h1>"Election Night Darkroom"</h1>
-        <p>"The ballots are already cast. All you can change is the order they're counted in."</p>
-      </hgroup>
-    </header>
+    <Masthead/>
     <main>
       <div class="bench">
         <div class="stack">
@@ -19,6 +16,7 @@ view Page() {
         </div>
         <Scoreboard/>
       </div>
+      <Strip/>
     </main>
     <tooltips.Tooltips/>
   </div>

@@ -26,3 +26,6 @@ pub fn color_in(tab: BrowserTab, canvas: Str, across: F64, down: F64) -> TestCol
 pub fn hue(color: TestColor) -> Text {
   if color.b > color.r { "cyan" } else if color.r > color.b + 55 { "amber" } else { "paper" }
 }
+
+// Names the batches on the film by Ann's ballots in them.
+pub fn film(tab: BrowserTab) -> Text { tab.texts(css(".frame .amber")).join(" ") }

@@ -1,0 +1,29 @@
+.film { display: grid; grid-template-columns: repeat(auto-fill, minmax(6.3rem, 1fr)); gap: 0.4rem 0 }
+
+/* The rows belong to Sortable. Each is a length of film, with sprocket holes along both edges. */
+.film > :global(li) {
+  --holes: linear-gradient(90deg, transparent 25%, #6b3a2c 25% 75%, transparent 75%);
+  position: relative;
+  display: block;
+  margin: 0;
+  padding: 11px 3px;
+  border: 0;
+  border-radius: 0;
+  background: var(--holes) 0 3px / 12.5% 5px repeat-x, var(--holes) 0 calc(100% - 3px) / 12.5% 5px repeat-x #050202;
+}
+
+.film > :global(li > button) { position: absolute; top: 11px; right: 3px; width: 1.5rem; height: 1.5rem; min-width: 0; min-height: 0; padding: 3px 3px 9px 9px; color: #94786d }
+
+.frame { display: grid; padding: 0.2rem 0.35rem; border-radius: 3px; background: #2c1613; font-size: 0.75rem; line-height: 1.3 }
+.frame.counted { background: var(--paper); color: var(--ink); transition: background 0.6s }
+.frame.latest { box-shadow: 0 0 0 2px #ff5a40, 0 0 14px #ff3b22 }
+
+strong { overflow: hidden; text-overflow: ellipsis; white-space: nowrap }
+.due { font-family: var(--typed); font-size: 0.7rem; opacity: 0.75 }
+.kind { display: flex; align-items: center; gap: 0.3em }
+
+.split { display: flex; height: 4px; margin: 2px 0; background: #3f94d6 }
+.split span { background: #ee9424 }
+.votes { display: flex; flex-wrap: wrap; justify-content: space-between; font: 700 0.7rem / 1.3 var(--typed) }
+.votes span { color: var(--tone) }
+.counted .votes span { color: var(--print-tone) }

@@ -1,0 +1,72 @@
+import test_tabs { css, open_tab, role, wait }
+import ./visit { film, open_small, tallies, text_of }
+
+with test_tabs
+
+test "each frame describes its batch" {
+  tab = open_small()
+  expect text_of(tab, ".frame strong") == "South | North | North | South | North"
+  expect text_of(tab, ".frame .kind") == "Country | Country | Town | Mail | Mail"
+  expect film(tab) == "10 20 160 70 10"
+  expect text_of(tab, ".frame .cyan") == "110 | 60 | 40 | 10 | 10"
+  expect text_of(tab, ".counted .due") == "8:15 pm | 8:30 pm"
+}
+
+test "dragging a batch changes the lead but not the result" {
+  tab = open_small()
+  tab.resize(1366, 1000)
+  tab.drag(css(".film li:nth-child(3) strong"), css(".film li:nth-child(1) strong"))
+  expect film(tab) == "160 10 20 70 10"
+  expect tallies(tab) == "170 | 150 | 180"
+  tab.click("Skip to the end")
+  expect tallies(tab) == "270 | 230 | 0"
+}
+
+test "the keys move a batch, and Escape leaves it where it was" {
+  tab = open_small()
+  for (last_key, order) in [("escape", "10 20 160 70 10"), ("space", "20 10 160 70 10")] {
+    tab.press_in(css(".film li:nth-child(1) button"), "space")
+    tab.press("right")
+    tab.press(last_key)
+    expect film(tab) == order
+  }
+}
+
+test "every ready-made order does what it says, and ends the same" {
+  set_time_limit(2m)
+  tab = open_small()
+  tab.click("Skip to the end")
+  for (recipe, order) in [
+    ("Country, town, then mail", "20 10 160 10 70"),
+    ("Town, country, then mail", "160 20 10 10 70"),
+    ("Mail, town, then country", "10 70 160 20 10"),
+    ("Smallest batches first", "10 20 70 10 160"),
+    ("One district at a time", "10 20 160 70 10"),
+  ] {
+    tab.click("Sort")
+    tab.click(role(:menuitem, recipe))
+    expect film(tab) == order and tallies(tab) == "270 | 230 | 0"
+  }
+
+  tab.click("Shuffle")
+  expect film(tab) != "10 20 160 70 10" and tallies(tab) == "270 | 230 | 0"
+}
+
+test "an order can be undone and redone, and outlasts a reload" {
+  tab = open_small()
+  tab.click("Reverse")
+  tab.click("Undo")
+  expect film(tab) == "10 20 160 70 10" and tab.is_disabled("Undo")
+  tab.click("Redo")
+  tab.reload()
+  expect film(tab) == "10 70 160 20 10"
+}
+
+test "undo can't erase what another tab did" {
+  tab = open_small()
+  tab.click("Shuffle")
+  other = open_tab("/")
+  other.click("Reverse")
+  wait(100ms)
+  expect film(tab) == film(other) and tab.is_disabled("Undo")
+}
