@@ -1,4 +1,5 @@
 import widgets/tooltips
+import ./views/challenge_list { ChallengeList }
 import ./views/masthead { Masthead }
 import ./views/scoreboard { Scoreboard }
 import ./views/strip { Strip }
@@ -6,7 +7,7 @@ import ./views/transport { Transport }
 import ./views/tray { Tray }
 
 view Page() {
-  <div class="room dark">
+  <div id="top" class="room dark">
     <Masthead/>
     <main>
       <div class="bench">
@@ -17,6 +18,7 @@ view Page() {
         <Scoreboard/>
       </div>
       <Strip/>
+      <ChallengeList/>
     </main>
     <tooltips.Tooltips/>
   </div>

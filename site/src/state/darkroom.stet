@@ -3,6 +3,7 @@ import random
 import storage
 import extra/undo
 import ../picture/atlas { Atlas }
+import ../rules/challenges { challenges_for }
 import ../rules/sample { sample }
 import ../rules/work { Work }
 
@@ -14,6 +15,7 @@ live saved =
 
 pub live election = @saved.value.election
 pub live night = @saved.value.night(@saved.value.order)
+pub live challenges = challenges_for(@election)
 pub live atlas = Atlas(@election)
 
 fn change(make_change: fn(edit Work)) {

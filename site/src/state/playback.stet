@@ -35,6 +35,15 @@ pub fn play_or_pause() {
   @is_playing = not @is_playing
 }
 
+// Puts an order in the tray, and counts it from the start.
+pub fn replay(order: [Int]) {
+  darkroom.reorder(order)
+  @position = 0
+  @chosen_district = none
+  @is_playing = true
+  Window.scroll_to("top")
+}
+
 task count_batches {
   run while @is_playing
 

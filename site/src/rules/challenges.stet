@@ -1,0 +1,97 @@
+// Kinds of night for students to manufacture. Each goal is what a worked solution scores, so it can
+// be reached in whatever election the teacher invents.
+import ./caller { Side }
+import ./election { Batch, Election }
+import ./night { Night }
+import ./story
+import ./words
+
+pub table Stunt | title: Str {
+  landslide     | "Landslide"
+  comeback      | "Comeback"
+  seesaw        | "Seesaw"
+  early_night   | "Early night"
+  cliffhanger   | "Cliffhanger"
+}
+
+pub data Challenge { key stunt: Stunt, goal: Int, solution: List<Int> }
+
+// Leaves out those that these ballots make pointless, such as a comeback when the loser wins no
+// batch.
+pub fn challenges_for(election: Election) -> List<Challenge> {
+  as_cast = Night(election.batches, [])
+  all = Stunt.all.map(stunt => {
+    solution = solve(stunt, as_cast).map(batch => batch.id)
+    Challenge { stunt, goal: stunt.score(Night(election.batches, solution)), solution }
+  })
+
+  all.filter(challenge => match challenge.stunt {
+    :early_night | :cliffhanger =>
+      all[Int(Stunt.early_night)].goal < all[Int(Stunt.cliffhanger)].goal
+    else => challenge.goal > 0
+  })
+}
+
+pub fn Stunt.score(self, night: Night) -> Int {
+  match self {
+    :landslide => story.biggest_lead(night, favorite(night))
+    :comeback => story.biggest_lead(night, favorite(night).rival())
+    :seesaw => story.lead_changes(night)
+    :early_night | :cliffhanger => story.certain_at(night, :overall)
+  }
+}
+
+pub fn Challenge.is_met(self, night: Night) -> Bool {
+  score = @stunt.score(night)
+  if @stunt == :early_night { score <= @goal } else { score >= @goal }
+}
+
+pub fn Challenge.brief(self, election: Election) -> Text {
+  (side, goal) = (favorite(Night(election.batches, [])), @stunt.describe(@goal))
+  match @stunt {
+    :landslide => "Put {election.candidate(side)} {goal}."
+    :comeback => "Put {election.candidate(side.rival())} {goal}, and watch it melt."
+    :seesaw => "Make the lead change hands {goal}."
+    :early_night => "Make the result certain by {goal}."
+    :cliffhanger => "Keep the result in doubt until {goal}."
+  }
+}
+
+pub fn Stunt.describe(self, score: Int) -> Text {
+  match self {
+    :landslide | :comeback => "{score.with_commas()} ahead"
+    :seesaw => score.with_noun("time", "times")
+    :early_night | :cliffhanger => words.clock(score)
+  }
+}
+
+// The winner. In a tie either side will do.
+fn favorite(night: Night) -> Side { night.totals(:overall).leader() else :amber }
+
+fn solve(stunt: Stunt, night: Night) -> List<Batch> {
+  side = favorite(night)
+  match stunt {
+    :landslide => night.cast.sorted_by(batch => -batch.lead(side))
+    :comeback => night.cast.sorted_by(batch => batch.lead(side))
+    :seesaw => seesaw(night.cast)
+    // The winner is certain on passing half of all the ballots, so only the winner's own matter.
+    :early_night => night.cast.sorted_by(batch => -batch.votes(side))
+    :cliffhanger => night.cast.sorted_by(batch => batch.votes(side))
+  }
+}
+
+// Keeps the race as close as it can, and overturns the lead whenever a batch allows. That's good
+// but not always best, so a student may beat it.
+fn seesaw(batches: [Batch]) -> List<Batch> {
+  var waiting: List<Batch> = copy batches, order = List<Batch>(), lead = 0
+  loop {
+    next = copy (waiting.min_by(batch => {
+      after = lead + batch.lead(:amber)
+      (after * lead >= 0, after.abs())
+    }) else return order)
+
+    lead += next.lead(:amber)
+    waiting.retain(batch => batch.id != next.id)
+    order.push(next)
+  }
+}

@@ -1,0 +1,23 @@
+import random
+import ./fixtures { Sketch, batches_from, small_election }
+
+test "only a seesaw's solution can be beaten" (sketches: List<Sketch>, seed: u16) {
+  as_cast = Night(batches_from(sketches[..min(sketches.size, 8)]), [])
+  var ids = as_cast.ids(), rng = random.new(seed)
+  rng.shuffle(edit ids)
+  for stunt in Stunt.all {
+    best = stunt.score(Night(solve(stunt, as_cast), []))
+    score = stunt.score(Night(as_cast.cast, ids))
+    match stunt {
+      :seesaw => expect solve(stunt, as_cast).sorted_by(batch => batch.id) == as_cast.cast
+      :early_night => expect best <= score
+      else => expect best >= score
+    }
+  }
+}
+
+test "an election of one batch offers no comeback, seesaw or change of hour" {
+  election = Election { ..small_election(), batches: [small_election().batches[0]] }
+  expect challenges_for(election).map(challenge => challenge.brief(election))
+    == ["Put Cyd 100 ahead."]
+}
