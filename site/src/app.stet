@@ -1,5 +1,6 @@
 import widgets/tooltips
 import ./views/challenge_list { ChallengeList }
+import ./views/line { Line }
 import ./views/masthead { Masthead }
 import ./views/scoreboard { Scoreboard }
 import ./views/strip { Strip }
@@ -19,6 +20,7 @@ view Page() {
       </div>
       <Strip/>
       <ChallengeList/>
+      <Line/>
     </main>
     <tooltips.Tooltips/>
   </div>

@@ -1,4 +1,6 @@
 import ./election { Batch, Election }
+import ./recipes { Recipe }
+import ./work { Print, Work }
 
 // The country leans one way, and the towns and the mail the other. In the order listed, Indigo
 // leads for most of a night that Marigold has already won.
@@ -37,4 +39,23 @@ pub const sample = Election {
     Batch { id: 23, district: 7, kind: :mail, amber: 1195, cyan: 402 },
     Batch { id: 24, district: 4, kind: :mail, amber: 1148, cyan: 504 },
   ],
+}
+
+// A first visit finds two prints already drying, to compare with the night in the tray.
+pub fn first_work() -> Work {
+  Work {
+    election: sample,
+    prints: [
+      Print {
+        id: 1,
+        title: "The mail comes first",
+        order: Recipe.mail_first.order(sample.batches),
+      },
+      Print {
+        id: 2,
+        title: "The country comes first",
+        order: Recipe.country_first.order(sample.batches),
+      },
+    ],
+  }
 }

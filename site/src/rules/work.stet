@@ -2,9 +2,15 @@ import json { Json }
 import ./election { Election }
 import ./night { Night }
 
+pub const max_prints = 12
+
+// A version of the night that hangs on the line.
+pub data Print { key id: u32, title: Text, order: List<Int> }
+
 // All that someone has made in the darkroom. An order holds only ids, so there's one copy of the
 // ballots, which every night is counted from.
-pub data Work { election: Election, order: List<Int> = [] }
+pub data Work { election: Election, order: List<Int> = [], prints: List<Print> = [] }
+  where prints.size <= max_prints
 
 pub Work is Json
 
@@ -12,4 +18,23 @@ pub fn Work.night(self, order: [Int]) -> Night {
   claim result.cast == @election.batches
 
   Night(@election.batches, order)
+}
+
+pub fn Work.is_in_tray(self, print: Print) -> Bool { @night(print.order) == @night(@order) }
+
+pub type Obstacle = already_hung | line_is_full
+
+// What stops the night in the tray from being hung, if anything does.
+pub fn Work.obstacle(self) -> Obstacle? {
+  if @prints.any(print => @is_in_tray(print)) { return Obstacle.already_hung }
+  if @prints.size >= max_prints { return Obstacle.line_is_full }
+  none
+}
+
+pub fn Work.hang(edit self, title: Str) {
+  if @obstacle() is not none { return }
+
+  var id: u32 = 1
+  while @prints.any(print => print.id == id) { id += 1 }
+  @prints.push(Print { id, title, order: @night(@order).ids() })
 }

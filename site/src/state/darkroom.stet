@@ -4,18 +4,19 @@ import storage
 import extra/undo
 import ../picture/atlas { Atlas }
 import ../rules/challenges { challenges_for }
-import ../rules/sample { sample }
-import ../rules/work { Work }
+import ../rules/sample { first_work }
+import ../rules/work { Print, Work }
 
 pub var history = undo.History<Work>.new(max_steps: 200)
 
 // Once another tab has saved, an undo here would erase what it did.
-live saved =
-  storage.slot("darkroom", Work { election: sample }, on.outside_change: @history.clear())
+live saved = storage.slot("darkroom", first_work(), on.outside_change: @history.clear())
 
 pub live election = @saved.value.election
 pub live night = @saved.value.night(@saved.value.order)
 pub live challenges = challenges_for(@election)
+pub live prints = @saved.value.prints
+pub live obstacle = @saved.value.obstacle()
 pub live atlas = Atlas(@election)
 
 fn change(make_change: fn(edit Work)) {
@@ -41,3 +42,20 @@ pub fn shuffle() {
   rng.shuffle(edit ids)
   reorder(ids)
 }
+
+pub fn is_in_tray(print: Print) -> Bool { @saved.value.is_in_tray(print) }
+
+// A print is first named after a challenge that it meets.
+pub fn hang() {
+  met = @challenges.first_where(challenge => challenge.is_met(@night))
+  title = met?.stunt.title else "Night {@prints.size + 1}"
+  change(work => work.hang(title))
+}
+
+pub fn rename(id: u32, title: Str) {
+  change(work => if edit work.prints.first_where(print => print.id == id) is some(print) {
+    print.title = title
+  })
+}
+
+pub fn take_down(id: u32) { change(work => work.prints.retain(print => print.id != id)) }

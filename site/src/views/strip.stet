@@ -6,6 +6,7 @@ import ../rules/recipes { Recipe }
 import ../rules/words
 import ../state/darkroom
 import ../state/playback
+import ./line { HangButton }
 
 // The batches, as the frames of a film that can be cut and spliced.
 pub view Strip() {
@@ -28,6 +29,7 @@ pub view Strip() {
         <button on.click={darkroom.reorder(darkroom.night.ids().reversed())}>
           <Icon name={icons.arrow_left_right}/>"Reverse"
         </button>
+        <HangButton/>
       </div>
     </header>
     <Sortable
