@@ -1,5 +1,6 @@
 import widgets/tooltips
 import ./views/challenge_list { ChallengeList }
+import ./views/district_table { DistrictTable }
 import ./views/line { Line }
 import ./views/masthead { Masthead }
 import ./views/scoreboard { Scoreboard }
@@ -21,6 +22,7 @@ view Page() {
       <Strip/>
       <ChallengeList/>
       <Line/>
+      <DistrictTable/>
     </main>
     <tooltips.Tooltips/>
   </div>

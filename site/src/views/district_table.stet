@@ -1,0 +1,79 @@
+import fields
+import extra/data_table { column }
+import ../rules/caller { Side, call }
+import ../rules/story
+import ../rules/words
+import ../state/darkroom
+import ../state/playback
+
+data Row {
+  index: Int,
+  name: Text,
+  amber: Int,
+  cyan: Int,
+  lead: Int,
+  uncounted: Int,
+  call: Text,
+  winner: Side?,
+}
+
+Row is fields.Fields
+
+fn row_for(district: Size) -> Row {
+  returns = darkroom.night.returns(:district(district), playback.moment)
+  winner = if call(returns) is :called(side) { some(side) } else { none }
+  Row {
+    index: district,
+    name: darkroom.election.districts[district],
+    amber: returns.amber,
+    cyan: returns.cyan,
+    lead: returns.lead(:amber).abs(),
+    uncounted: returns.uncounted,
+    call: match (story.called_by(darkroom.night, :district(district), playback.moment), winner) {
+      (none, _) => "Too early to call"
+      (some(moment), none) => "Tied, at {words.clock(moment)}"
+      (some(moment), some(side)) => "{darkroom.election.candidate(side)}, at {words.clock(moment)}"
+    },
+    winner,
+  }
+}
+
+pub view DistrictTable() {
+  live rows = List.filled_by(darkroom.election.districts.size, district => row_for(district))
+  live columns = [
+    column("name", "District"),
+    column("amber", darkroom.election.amber_name, numeric: true),
+    column("cyan", darkroom.election.cyan_name, numeric: true),
+    column("lead", "Lead", numeric: true),
+    column("uncounted", "Uncounted", numeric: true),
+    column("call", "Call", sortable: false),
+  ]
+  live table = data_table.table(@rows, row => "{row.index}", @columns)
+
+  <section class="desk" aria-labelledby="desk-title">
+    <header class="section-head">
+      <hgroup>
+        <h2 id="desk-title">"The caller's desk at {words.clock(playback.moment)}"</h2>
+        <p>"A district is called only when its lead exceeds all its uncounted ballots."</p>
+      </hgroup>
+    </header>
+    <data_table.Table table={@table} label="Districts">
+      view cell(row, field) {
+        match field {
+          "name" => "{row.name}"
+          "amber" => "{row.amber.with_commas()}"
+          "cyan" => "{row.cyan.with_commas()}"
+          "lead" => "{row.lead.with_commas()}"
+          "uncounted" => "{row.uncounted.with_commas()}"
+          else => <span
+            class="call"
+            class.amber={row.winner == :amber}
+            class.cyan={row.winner == :cyan}
+          >
+            {row.call}
+          </span>
+        }
+      }
+    </data_table.Table>
+  </section>
+}

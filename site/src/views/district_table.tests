@@ -1,0 +1,27 @@
+import test_tabs
+import ../rules/election { Batch, Election }
+import ../rules/fixtures { small_election }
+import ../rules/work { Work }
+import ./visit { open_small, open_with, text_of }
+
+with test_tabs
+
+test "the desk gives each district's count, and when it was called" {
+  tab = open_small()
+  expect text_of(tab, "tbody tr:nth-child(1) td")
+    == "North | 20 | 60 | 40 | 220 | Too early to call"
+  expect text_of(tab, "tbody tr:nth-child(2) td") == "South | 10 | 110 | 100 | 80 | Cyd, at 8:15 pm"
+  tab.click("Skip to the end")
+  expect text_of(tab, ".call") == "Ann, at 8:45 pm | Cyd, at 8:15 pm"
+}
+
+test "a lead that just equals what's left isn't called, and here ends in a tie" {
+  batches: List<Batch> = [
+    Batch { id: 1, district: 0, kind: :town, amber: 50, cyan: 0 },
+    Batch { id: 2, district: 0, kind: :mail, amber: 0, cyan: 50 },
+  ]
+  tab = open_with(Work { election: Election { ..small_election(), districts: ["Only"], batches } })
+  expect text_of(tab, ".headline, .call") == "Ann leads, for now | Too early to call"
+  tab.click("Next batch")
+  expect text_of(tab, ".headline, .call") == "It's a tie | Tied, at 8:30 pm"
+}
