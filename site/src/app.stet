@@ -7,6 +7,7 @@ import ./views/scoreboard { Scoreboard }
 import ./views/strip { Strip }
 import ./views/transport { Transport }
 import ./views/tray { Tray }
+import ./state/playback
 
 view Page() {
   <div id="top" class="room dark">
@@ -20,8 +21,14 @@ view Page() {
         <Scoreboard/>
       </div>
       <Strip/>
-      <ChallengeList/>
-      <Line/>
+      if playback.has_secrets {
+        <p class="muted">
+          "The trick shots and the line would give away the result, so they're put away until the count ends."
+        </p>
+      } else {
+        <ChallengeList/>
+        <Line/>
+      }
       <DistrictTable/>
     </main>
     <tooltips.Tooltips/>

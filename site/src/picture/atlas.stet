@@ -20,12 +20,11 @@ const inked_area = 90_000.0
 pub fn Atlas.new(election: Election) -> Atlas {
   land = Island(election.map_seed, election.districts.size)
   per_grain = grains.ballots_per_grain(election)
-  var scattered = Map<(Int, Side), List<Point>>(), grain_count = 0
+  grain_count = election.batches.sum(batch => batch.size()) / per_grain
+  var scattered = Map<(Int, Side), List<Point>>()
   for batch in election.batches {
     for side in Side.all {
-      points = grains.scatter(land, batch, side, per_grain)
-      grain_count += points.size
-      scattered[(batch.id, side)] = points
+      scattered[(batch.id, side)] = grains.scatter(land, batch, side, per_grain)
     }
   }
 

@@ -14,6 +14,7 @@ pub data Chart {
   moment: Size,
   // This is none until the race has been called.
   certain_at: Size?,
+  shows_future: Bool = false,
 }
 
 pub fn paint(pen: Pen, chart: Chart) {
@@ -29,11 +30,7 @@ pub fn paint(pen: Pen, chart: Chart) {
   ink.trace_line(pen, [chart.point(0, 0.5), chart.point(end, 0.5)])
   ink.stroke(pen, ink.pencil(0.6), 1.0)
 
-  pen.set_line_dash([2, 4])
-  ink.trace_line(pen, chart.count_line(chart.moment, end))
-  ink.stroke(pen, ink.pencil(0.65), 1.4)
-  pen.set_line_dash(List<F64>())
-
+  if chart.shows_future { count_to_come(pen, chart) }
   if chart.certain_at is some(moment) { mark(pen, chart, moment) }
   count_so_far(pen, chart)
 }
@@ -62,16 +59,25 @@ fn band(pen: Pen, chart: Chart, stops: [(Int, Returns)], opacity: F64) {
     bottom.push(chart.point(moment, F64(possible.least) / total))
   }
 
+  outline = top + bottom.reversed()
   for side in Side.all {
     pen.save()
     pen.begin_path()
     pen.rect(0, if side == :amber { 0.0 } else { height / 2.0 }, width, height / 2.0)
     pen.clip()
-    ink.trace_line(pen, top + bottom.reversed())
+    ink.trace_line(pen, outline)
     ink.fill(pen, ink.tone(side, opacity))
     ink.stroke(pen, ink.tone(side, opacity), 1.5)
     pen.restore()
   }
+}
+
+fn count_to_come(pen: Pen, chart: Chart) {
+  pen.save()
+  pen.set_line_dash([2, 4])
+  ink.trace_line(pen, chart.count_line(chart.moment, chart.timeline.size - 1))
+  ink.stroke(pen, ink.pencil(0.65), 1.4)
+  pen.restore()
 }
 
 fn count_so_far(pen: Pen, chart: Chart) {

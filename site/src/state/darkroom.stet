@@ -47,8 +47,8 @@ pub fn is_in_tray(print: Print) -> Bool { @saved.value.is_in_tray(print) }
 
 // A print is first named after a challenge that it meets.
 pub fn hang() {
-  met = @challenges.first_where(challenge => challenge.is_met(@night))
-  title = met?.stunt.title else "Night {@prints.size + 1}"
+  stunt = @challenges.first_where(challenge => challenge.is_met(@night))?.stunt
+  title = stunt?.title else "Night {@prints.size + 1}"
   change(work => work.hang(title))
 }
 

@@ -1,4 +1,5 @@
 // How far the night in the tray has got, and which race is being watched.
+import storage
 import ../rules/election { Race }
 import ./darkroom
 
@@ -12,6 +13,14 @@ pub var is_playing = false
 // The election may have lost batches since the position was set.
 pub live moment: Size = min(@position, darkroom.night.end())
 pub live is_over = @moment == darkroom.night.end()
+
+live seal = storage.slot("sealed", false)
+
+// While the uncounted batches are sealed, the page shows only what the caller knows.
+pub live is_sealed = @seal.value
+pub live has_secrets = @is_sealed and not @is_over
+
+pub fn set_sealed(wanted: Bool) { @seal.set(wanted) }
 
 var chosen_district: Size? = none
 

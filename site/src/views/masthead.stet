@@ -1,5 +1,6 @@
 import icons { Icon }
 import ../state/darkroom
+import ../state/playback
 
 pub view Masthead() {
   <header class="masthead">
@@ -8,6 +9,15 @@ pub view Masthead() {
       <p>"The ballots are already cast. How much drama can the counting order add?"</p>
     </hgroup>
     <div class="row">
+      <label data-tip="Seals the uncounted batches, so that you know only what the caller knows">
+        <input
+          type="checkbox"
+          role="switch"
+          checked={playback.is_sealed}
+          on.change={playback.set_sealed(checked)}
+        />
+        "No peeking"
+      </label>
       <button
         class="ghost icon"
         aria-label="Undo"

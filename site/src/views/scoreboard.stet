@@ -12,6 +12,7 @@ pub view Scoreboard() {
     timeline: story.timeline(darkroom.night, playback.race),
     moment: playback.moment,
     certain_at: story.called_by(darkroom.night, playback.race, playback.moment),
+    shows_future: not playback.is_sealed,
   }
 
   <section class="scoreboard" aria-label="Returns">
@@ -40,7 +41,12 @@ pub view Scoreboard() {
       <div class="paper"><Band chart={@chart}/></div>
       <figcaption>
         <p class="possible">{words.possible(darkroom.election, @returns)}</p>
-        <p class="share">"How the ballots counted so far are split"</p>
+        <p class="share">
+          "How the counted ballots are split"
+          if not playback.is_sealed and not playback.is_over {
+            ". The caller can't see the dotted part."
+          }
+        </p>
       </figcaption>
     </figure>
   </section>

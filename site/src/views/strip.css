@@ -27,3 +27,4 @@ strong { overflow: hidden; text-overflow: ellipsis; white-space: nowrap }
 .votes { display: flex; flex-wrap: wrap; justify-content: space-between; font: 700 0.7rem / 1.3 var(--typed) }
 .votes span { color: var(--tone) }
 .counted .votes span { color: var(--print-tone) }
+.split.sealed { background: #6b5550 }

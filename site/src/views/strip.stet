@@ -29,7 +29,7 @@ pub view Strip() {
         <button on.click={darkroom.reorder(darkroom.night.ids().reversed())}>
           <Icon name={icons.arrow_left_right}/>"Reverse"
         </button>
-        <HangButton/>
+        if not playback.has_secrets { <HangButton/> }
       </div>
     </header>
     <Sortable
@@ -67,15 +67,24 @@ view Frame(batch: Batch) {
     <span class="due">{words.clock(position + 1)}</span>
     <strong>{district_name(batch)}</strong>
     <span class="kind"><KindIcon kind={batch.kind}/>{batch.kind.label}</span>
-    <span class="split">
-      <span style.width="{F64(batch.amber * 100) / F64(batch.size())}%"></span>
-    </span>
-    <span class="votes">
-      <span class="amber">{batch.amber.with_commas()}</span>
-      <span class="sr-only">" to "</span>
-      <span class="cyan">{batch.cyan.with_commas()}</span>
-    </span>
+    if playback.is_sealed and position >= playback.moment {
+      <span class="split sealed"></span>
+      <span class="votes">"{batch.size().with_commas()} sealed"</span>
+    } else {
+      <Split batch={batch}/>
+    }
   </div>
+}
+
+view Split(batch: Batch) {
+  <span class="split">
+    <span style.width="{F64(batch.amber * 100) / F64(batch.size())}%"></span>
+  </span>
+  <span class="votes">
+    <span class="amber">{batch.amber.with_commas()}</span>
+    <span class="sr-only">" to "</span>
+    <span class="cyan">{batch.cyan.with_commas()}</span>
+  </span>
 }
 
 view KindIcon(kind: Kind) {

@@ -1,0 +1,42 @@
+import test_tabs { BrowserTab, TestColor }
+import ../rules/election { Batch, Election }
+import ../rules/fixtures { small_election }
+import ../rules/work { Print, Work }
+import ./visit { color_in, open_small, open_with, text_of }
+
+with test_tabs
+
+// The page's words, and the chart's colors where the dotted line of the small election passes.
+fn all_that_shows(tab: BrowserTab) -> (Text, List<TestColor>) {
+  colors =
+    List.filled_by(12, step => color_in(tab, ".scoreboard canvas", 0.8 + F64(step) * 0.002, 0.458))
+  (tab.screen(), colors)
+}
+
+test "with no peeking, two elections with different winners look the same so far" {
+  set_time_limit(2m)
+  var batches = copy small_election().batches
+  batches[2] = Batch { ..batches[2], amber: 0, cyan: 200 }
+  var open = List<(Text, List<TestColor>)>(), sealed = List<(Text, List<TestColor>)>()
+  for election in [small_election(), Election { ..small_election(), batches }] {
+    tab = open_with(Work { election, prints: [Print { id: 1, title: "Hung", order: [3] }] })
+    open.push(all_that_shows(tab))
+    tab.click("No peeking")
+    sealed.push(all_that_shows(tab))
+    tab.click("No peeking")
+    tab.close()
+  }
+
+  expect open[0].0 != open[1].0 and open[0].1 != open[1].1
+  expect sealed[0] == sealed[1]
+}
+
+test "the seal outlasts a reload, and lifts as the batches are counted" {
+  tab = open_small()
+  tab.click("No peeking")
+  tab.reload()
+  expect text_of(tab, ".frame:not(.counted) .votes") == "200 sealed | 80 sealed | 20 sealed"
+  expect not tab.is_visible("On the line")
+  tab.click("Skip to the end")
+  expect tab.is_visible("On the line")
+}
