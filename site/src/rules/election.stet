@@ -8,6 +8,7 @@ pub const max_districts = 12
 
 // With a batch every quarter of an hour, this many keeps the count within one turn of the clock.
 pub const max_batches = 72
+pub const max_batches_per_district = max_batches / max_districts
 
 pub const max_name_length = 24
 pub const max_votes = 999_999
@@ -48,6 +49,9 @@ fn fit_together(district_count: Int, batches: [Batch]) -> Bool {
     and 1 <= batches.size <= max_batches
     and batches.all(batch => batch.district < district_count and batch.size() > 0)
     and batches.all(batch => batches.count(other => other.id == batch.id) == 1)
+    and batches.all(batch => {
+      batches.count(other => other.district == batch.district) <= max_batches_per_district
+    })
 }
 
 pub fn Election.candidate(self, side: Side) -> Str {

@@ -1,0 +1,132 @@
+// A draft is an election as it stands in the teacher's form, where anything may be half filled in.
+import unicode
+import ./caller { Side }
+import ./election {
+  Batch, Election, Kind, Name, Votes, max_batches_per_district, max_districts, max_name_length,
+}
+
+pub data DraftBatch { key id: Int, kind: Kind, amber: Votes? = none, cyan: Votes? = none }
+pub data DraftDistrict { key id: Int, name: Text = "", batches: List<DraftBatch> = [] }
+
+pub data Draft {
+  place: Text = "",
+  amber_name: Text = "",
+  cyan_name: Text = "",
+  map_seed: u16,
+  districts: List<DraftDistrict> = [],
+  // A new batch mustn't take the id of a removed one, or it would take its place in the order too.
+  used_ids: List<Int> = [],
+}
+
+// Why a draft isn't an election yet, in words for the teacher.
+pub data Unfinished { advice: Text }
+
+pub fn Draft.new(election: Election) -> Draft {
+  var draft = Draft {
+    place: election.place,
+    amber_name: election.amber_name,
+    cyan_name: election.cyan_name,
+    map_seed: election.map_seed,
+    used_ids: election.batches.map(batch => batch.id),
+  }
+
+  for name in election.districts {
+    id = draft.fresh_id()
+    draft.districts.push(DraftDistrict { id, name })
+  }
+
+  for batch in election.batches {
+    Batch { id, district, kind, amber, cyan } = batch
+    draft.districts[district].batches.push(DraftBatch { id, kind, amber, cyan })
+  }
+
+  draft
+}
+
+pub fn blank(map_seed: u16) -> Draft {
+  var draft = Draft { map_seed }
+  draft.add_district()
+  draft
+}
+
+fn Draft.fresh_id(edit self) -> Int {
+  var id = 1
+  while @used_ids.has(id) { id += 1 }
+  @used_ids.push(id)
+  id
+}
+
+pub fn Draft.has_room(self) -> Bool { @districts.size < max_districts }
+
+pub fn DraftDistrict.has_room(self) -> Bool { @batches.size < max_batches_per_district }
+
+// A new district starts with an empty batch of each kind.
+pub fn Draft.add_district(edit self) {
+  if not @has_room() { return }
+
+  id = @fresh_id()
+  @districts.push(DraftDistrict { id })
+  for kind in Kind.all { @add_batch(@districts.size - 1, kind) }
+}
+
+pub fn Draft.add_batch(edit self, district: Size, kind: Kind) {
+  if not @districts[district].has_room() { return }
+
+  id = @fresh_id()
+  @districts[district].batches.push(DraftBatch { id, kind })
+}
+
+// The side's ballots in the fields that are filled in.
+pub fn Draft.votes(self, side: Side) -> Int {
+  @districts.sum(district => district.batches.sum(batch => batch.votes(side)))
+}
+
+fn DraftBatch.votes(self, side: Side) -> Int {
+  (if side == :amber { @amber } else { @cyan }) else 0
+}
+
+pub fn Draft.finish(self) -> Election {
+  place = name_for("The place", @place)
+  amber_name = name_for("The orange candidate", @amber_name)
+  cyan_name = name_for("The blue candidate", @cyan_name)
+  if are_alike(amber_name, cyan_name) {
+    fail Unfinished { advice: "The candidates need different names." }
+  }
+
+  if @districts.is_empty() { fail Unfinished { advice: "Add at least one district." } }
+
+  var districts = List<Name>(), batches = List<Batch>()
+  for index, district in @districts {
+    name = name_for("District {index + 1}", district.name)
+    if districts.any(other => are_alike(name, other)) {
+      fail Unfinished { advice: "Two districts are named {name}." }
+    }
+
+    if district.batches.is_empty() {
+      fail Unfinished { advice: "{name} needs at least one batch." }
+    }
+
+    for batch in district.batches { batches.push(batch.finish(index, name)) }
+    districts.push(name)
+  }
+
+  Election { place, amber_name, cyan_name, map_seed: @map_seed, districts, batches }
+}
+
+fn DraftBatch.finish(self, district: Size, district_name: Str) -> Batch {
+  which = "A {@kind.name} batch in {district_name}"
+  (some(amber), some(cyan)) = (@amber, @cyan)
+    else fail Unfinished { advice: "{which} needs a number for each candidate." }
+  if amber + cyan == 0 {
+    fail Unfinished { advice: "{which} needs at least one ballot." }
+  }
+
+  Batch { id: @id, district, kind: @kind, amber, cyan }
+}
+
+fn name_for(what: Str, typed: Str) -> Name {
+  Name.of(unicode.trim(typed))
+    else fail Unfinished { advice: "{what} needs a name, of up to {max_name_length} letters." }
+}
+
+fn are_alike(name: Str, other: Str) -> Bool { unicode.lower(name) == unicode.lower(other) }

@@ -1,0 +1,34 @@
+import ./fixtures { small_election }
+import ./invent { invent }
+
+fn advice_after(change: fn(edit Draft)) -> Text {
+  var draft = Draft(small_election())
+  change(edit draft)
+  _ = draft.finish() catch problem { return problem.advice }
+  "none"
+}
+
+test "a made-up election comes out of the form as it went in" (seed: u16) {
+  expect Draft(invent(seed)).finish() == invent(seed)
+}
+
+test "each mistake gets its own advice" {
+  expect advice_after(it => it.place = " ") == "The place needs a name, of up to 24 letters."
+  expect advice_after(it => it.cyan_name = "ANN ") == "The candidates need different names."
+  expect advice_after(it => it.districts.clear()) == "Add at least one district."
+  expect advice_after(it => it.districts[1].name = "north") == "Two districts are named north."
+  expect advice_after(it => it.districts[1].batches.clear()) == "South needs at least one batch."
+  expect advice_after(it => it.add_batch(1, :town))
+    == "A town batch in South needs a number for each candidate."
+
+  empty = DraftBatch { id: 99, kind: :mail, amber: 0, cyan: 0 }
+  expect advice_after(it => it.districts[0].batches.push(empty))
+    == "A mail batch in North needs at least one ballot."
+}
+
+test "adding stops at the limits of an election" {
+  var draft = blank(0)
+  for _ in 0..20 { draft.add_district() }
+  for turn in 0..200 { draft.add_batch(turn % 12, :mail) }
+  expect draft.districts.map(district => district.batches.size) == List.filled(12, 6)
+}
