@@ -1,3 +1,4 @@
+import widgets/dialog
 import widgets/tooltips
 import ./views/challenge_list { ChallengeList }
 import ./views/district_table { DistrictTable }
@@ -31,6 +32,7 @@ view Page() {
       }
       <DistrictTable/>
     </main>
+    <dialog.ConfirmDialog/>
     <tooltips.Tooltips/>
   </div>
 }

@@ -113,6 +113,11 @@ pub fn Draft.finish(self) -> Election {
   Election { place, amber_name, cyan_name, map_seed: @map_seed, districts, batches }
 }
 
+pub fn Draft.advice(self) -> Text? {
+  _ = @finish() catch problem { return problem.advice }
+  none
+}
+
 fn DraftBatch.finish(self, district: Size, district_name: Str) -> Batch {
   which = "A {@kind.name} batch in {district_name}"
   (some(amber), some(cyan)) = (@amber, @cyan)

@@ -1,11 +1,10 @@
 import ./fixtures { small_election }
 import ./invent { invent }
 
-fn advice_after(change: fn(edit Draft)) -> Text {
+fn advice_after(change: fn(edit Draft)) -> Text? {
   var draft = Draft(small_election())
   change(edit draft)
-  _ = draft.finish() catch problem { return problem.advice }
-  "none"
+  draft.advice()
 }
 
 test "a made-up election comes out of the form as it went in" (seed: u16) {

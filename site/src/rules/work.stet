@@ -20,6 +20,16 @@ pub fn Work.night(self, order: [Int]) -> Night {
   Night(@election.batches, order)
 }
 
+// Every order keeps the batches that it still can, and counts the new ones last.
+pub fn Work.revise(edit self, election: Election) {
+  @order = @night(@order).ids()
+  @election = election
+
+  // A removed batch's id may be used again later.
+  @order = @night(@order).ids()
+  for edit print in @prints { print.order = Night(election.batches, print.order).ids() }
+}
+
 pub fn Work.is_in_tray(self, print: Print) -> Bool { @night(print.order) == @night(@order) }
 
 pub type Obstacle = already_hung | line_is_full

@@ -4,6 +4,7 @@ import storage
 import extra/undo
 import ../picture/atlas { Atlas }
 import ../rules/challenges { challenges_for }
+import ../rules/election { Election }
 import ../rules/sample { first_work }
 import ../rules/work { Print, Work }
 
@@ -33,6 +34,12 @@ pub fn step_back() {
 pub fn step_forward() {
   var work = copy @saved.value
   if @history.redo(edit work) { @saved.set(work) }
+}
+
+pub fn revise(revised: Election) { change(work => work.revise(revised)) }
+
+pub fn start_afresh(fresh: Election, order: [Int]) {
+  change(work => work = Work { election: fresh, order: copy order })
 }
 
 pub fn reorder(ids: [Int]) { change(work => work.order = copy ids) }

@@ -44,11 +44,15 @@ pub fn play_or_pause() {
   @is_playing = not @is_playing
 }
 
+pub fn rewind() {
+  go_to(0)
+  @chosen_district = none
+}
+
 // Puts an order in the tray, and counts it from the start.
 pub fn replay(order: [Int]) {
   darkroom.reorder(order)
-  @position = 0
-  @chosen_district = none
+  rewind()
   @is_playing = true
   Window.scroll_to("top")
 }

@@ -1,8 +1,11 @@
 import icons { Icon }
 import ../state/darkroom
 import ../state/playback
+import ./editor { Editor }
 
 pub view Masthead() {
+  var is_editing = false
+
   <header class="masthead">
     <hgroup>
       <h1>"Election Night Darkroom"</h1>
@@ -36,6 +39,8 @@ pub view Masthead() {
       >
         <Icon name={icons.redo_2}/>
       </button>
+      <button on.click={@is_editing = true}><Icon name={icons.pencil}/>"Invent an election"</button>
     </div>
   </header>
+  if @is_editing { <Editor on.close={@is_editing = false}/> }
 }

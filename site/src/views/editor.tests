@@ -1,0 +1,85 @@
+import test_tabs { BrowserTab, css, role }
+import ./visit { film, open_small, tallies, text_of }
+
+with test_tabs
+
+fn open_editor(tab: BrowserTab) { tab.click(role(:button, "Invent an election")) }
+
+fn fill_batch(tab: BrowserTab, title: Str, amber: Str, cyan: Str) {
+  tab.type("{title} orange ballots", amber)
+  tab.type("{title} blue ballots", cyan)
+}
+
+test "a teacher invents an election from a blank form" {
+  set_time_limit(2m)
+  tab = open_small()
+  tab.click("Hang on the line")
+  tab.click(css(".label", text: "South"))
+  open_editor(tab)
+  tab.click("A blank form")
+  tab.type("Place", "Room 9")
+  tab.type("Orange candidate", "Cats")
+  tab.type("Blue candidate", "Dogs")
+  tab.type("District 1 name", "Window")
+  fill_batch(tab, "District 1 batch 1", "7", "2")
+  fill_batch(tab, "District 1 batch 3", "1", "9")
+  tab.click("Cast these ballots")
+  expect text_of(tab, ".summary .danger")
+    == "A country batch in Window needs a number for each candidate."
+
+  tab.click("Remove District 1 batch 2")
+  expect text_of(tab, ".summary p")
+    == "Every night will end 8 to 11 | A new election clears the line."
+  tab.click("Cast these ballots")
+  expect tallies(tab) == "0 | 0 | 19" and tab.count(css(".print")) == 0
+  tab.click("Skip to the end")
+  expect text_of(tab, ".race, .headline") == "Room 9 | Dogs wins"
+}
+
+test "changing the ballots keeps each order, and recounts the line" {
+  set_time_limit(2m)
+  tab = open_small()
+  tab.click("Hang on the line")
+  open_editor(tab)
+  tab.click("Remove District 1 batch 1")
+  tab.click("Add a town batch to District 2")
+  fill_batch(tab, "District 2 batch 3", "5", "300")
+  tab.click("Cast these ballots")
+  expect film(tab) == "10 160 70 10 5"
+  expect text_of(tab, ".final dd") == "255 | 470"
+  tab.click("Undo")
+  expect text_of(tab, ".final dd") == "270 | 230"
+}
+
+test "removing a district during a count leaves the other with its own batches" {
+  tab = open_small()
+  tab.click("Count")
+  open_editor(tab)
+  tab.click("Remove District 1")
+  tab.click("Cast these ballots")
+  expect film(tab) == "10 70" and text_of(tab, ".frame strong") == "South | South"
+  tab.click("Undo")
+  tab.click("Skip to the end")
+  tab.click(css(".label", text: "South"))
+  tab.click("Redo")
+  expect tallies(tab) == "80 | 120 | 0"
+}
+
+test "only whole numbers of ballots are taken, and a form isn't lost by a slip" {
+  set_time_limit(2m)
+  tab = open_small()
+  open_editor(tab)
+  for entry in ["2.5", "-3", "many", "1000000"] {
+    tab.type("District 1 batch 1 orange ballots", entry)
+    tab.click("Cast these ballots")
+    expect tab.is_visible("Cast these ballots")
+  }
+
+  tab.type("District 1 batch 1 orange ballots", "21")
+  tab.press("escape")
+  tab.click("Keep editing")
+  expect tab.value("District 1 batch 1 orange ballots") == "21"
+  tab.click("Cancel")
+  tab.click("Discard")
+  expect not tab.is_visible("Cast these ballots") and film(tab) == "10 20 160 70 10"
+}
