@@ -1,4 +1,5 @@
 import widgets/dialog
+import widgets/toasts
 import widgets/tooltips
 import ./views/challenge_list { ChallengeList }
 import ./views/district_table { DistrictTable }
@@ -33,6 +34,7 @@ view Page() {
       <DistrictTable/>
     </main>
     <dialog.ConfirmDialog/>
+    <toasts.ToastList/>
     <tooltips.Tooltips/>
   </div>
 }

@@ -110,6 +110,8 @@ pub fn Draft.finish(self) -> Election {
     districts.push(name)
   }
 
+  // This makes a form that was saved untouched give the very same election.
+  batches.sort_by(batch => batch.id)
   Election { place, amber_name, cyan_name, map_seed: @map_seed, districts, batches }
 }
 

@@ -1,5 +1,6 @@
 import ./fixtures { small_election }
 import ./invent { invent }
+import ./sample { sample }
 
 fn advice_after(change: fn(edit Draft)) -> Text? {
   var draft = Draft(small_election())
@@ -31,3 +32,5 @@ test "adding stops at the limits of an election" {
   for turn in 0..200 { draft.add_batch(turn % 12, :mail) }
   expect draft.districts.map(district => district.batches.size) == List.filled(12, 6)
 }
+
+expect Draft(sample).finish() == sample

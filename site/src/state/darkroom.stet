@@ -16,6 +16,7 @@ live saved = storage.slot("darkroom", first_work(), on.outside_change: @history.
 pub live election = @saved.value.election
 pub live night = @saved.value.night(@saved.value.order)
 pub live challenges = challenges_for(@election)
+pub live has_saved_work = @saved.found is not none
 pub live prints = @saved.value.prints
 pub live obstacle = @saved.value.obstacle()
 pub live atlas = Atlas(@election)

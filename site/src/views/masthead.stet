@@ -1,6 +1,7 @@
 import icons { Icon }
 import ../state/darkroom
 import ../state/playback
+import ../state/sharing
 import ./editor { Editor }
 
 pub view Masthead() {
@@ -39,6 +40,7 @@ pub view Masthead() {
       >
         <Icon name={icons.redo_2}/>
       </button>
+      <button on.click={sharing.copy_link()}><Icon name={icons.link}/>"Copy link"</button>
       <button on.click={@is_editing = true}><Icon name={icons.pencil}/>"Invent an election"</button>
     </div>
   </header>

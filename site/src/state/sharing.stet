@@ -1,0 +1,63 @@
+// A link holds a whole election, so a class can share one with no server.
+import browser
+import router
+import widgets/dialog
+import widgets/toasts
+import ../rules/handout { Handout, read_handout }
+import ./darkroom
+import ./playback
+
+pub action copy_link() {
+  skip if running
+
+  handout = Handout {
+    election: darkroom.election,
+    order: darkroom.night.ids(),
+    is_sealed: playback.is_sealed,
+  }
+
+  if await Clipboard.write("{window.origin}{page_path()}#{handout.code()}") {
+    toasts.show("Link copied. It opens this election in this counting order.", kind: :success)
+  } else {
+    toasts.show("This browser wouldn't copy the link.", kind: :error)
+  }
+}
+
+fn page_path() -> Text { router.url.cut('#').0 }
+
+task follow_link {
+  run while not router.fragment().is_empty()
+  restart on router.fragment()
+
+  if read_handout(router.fragment()) is some(handout) {
+    await open(handout)
+  } else {
+    toasts.show("That link is damaged, so nothing was opened.", kind: :error)
+  }
+
+  // Otherwise a reload would open the link again, over whatever has been done since.
+  if Href.on_this_site(page_path()) is some(path) { router.replace(path) }
+}
+
+// Another night of the same election leaves the line alone, so a teacher can collect a class's.
+fn open(handout: Handout) {
+  if handout.election == darkroom.election {
+    darkroom.reorder(handout.order)
+  } else {
+    if darkroom.has_saved_work and not await agrees_to_open(handout.election.place) { return }
+    darkroom.start_afresh(handout.election, handout.order)
+  }
+
+  playback.set_sealed(handout.is_sealed)
+  playback.rewind()
+}
+
+fn agrees_to_open(place: Str) -> Bool {
+  detail = "It will replace the election that's here, and the nights on the line."
+  await dialog.confirm(
+    "Open the election of {place}?",
+    detail: detail,
+    accept: "Open it",
+    decline: "Keep mine",
+  )
+}

@@ -1,0 +1,44 @@
+import test_tabs { BrowserTab, css, open_tab }
+import ../views/visit { film, open_small, tallies, text_of }
+
+with test_tabs
+
+fn link_from(tab: BrowserTab) -> Text {
+  tab.click("Copy link")
+  "/#{(tab.copied() else "").cut('#').1 else ""}"
+}
+
+test "a student opens the teacher's election, and sends back a night for the line" {
+  set_time_limit(2m)
+  teacher = open_small()
+  teacher.click("Hang on the line")
+  student = open_tab(link_from(teacher), browser: "student")
+  expect tallies(student) == "0 | 0 | 500" and student.address() == "/"
+  student.click("Reverse")
+  student.reload()
+
+  teacher.visit(link_from(student))
+  expect film(teacher) == "10 70 160 20 10" and teacher.count(css(".print")) == 1
+}
+
+test "a link asks before it replaces someone's work, and keeps its seal" {
+  set_time_limit(2m)
+  teacher = open_small()
+  teacher.click("No peeking")
+  link = link_from(teacher)
+  student = open_tab("/", browser: "student")
+  student.click("Reverse")
+  student.visit(link)
+  student.click("Keep mine")
+  expect text_of(student, ".race") == "Isle of Argent"
+  student.visit(link)
+  student.click("Open it")
+  expect text_of(student, ".race") == "Twoshire" and student.is_checked("No peeking")
+}
+
+test "a link that was cut short changes nothing" {
+  tab = open_small()
+  tab.visit(link_from(tab).first_bytes(120))
+  expect tab.is_visible("That link is damaged, so nothing was opened.")
+  expect tallies(tab) == "30 | 170 | 300"
+}
