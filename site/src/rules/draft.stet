@@ -35,7 +35,7 @@ pub fn Draft.new(election: Election) -> Draft {
     draft.districts.push(DraftDistrict { id, name })
   }
 
-  for batch in election.batches {
+  for batch in election.batches.sorted_by(it => Int(it.kind)) {
     Batch { id, district, kind, amber, cyan } = batch
     draft.districts[district].batches.push(DraftBatch { id, kind, amber, cyan })
   }

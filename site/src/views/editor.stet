@@ -12,10 +12,20 @@ import ../state/playback
 // The teacher's form. Nothing in the darkroom changes until it's saved.
 pub view Editor(on.close) {
   var draft = Draft(darkroom.election)
+  var untouched = Draft(darkroom.election)
   var is_new = false
   var has_tried_saving = false
 
-  fn start_from(fresh: Draft) {
+  fn may_discard() -> Bool {
+    if @draft == @untouched { return true }
+    await dialog.confirm("Discard your changes?", accept: "Discard", decline: "Keep editing")
+  }
+
+  action start_from(fresh: Draft) {
+    skip if running
+
+    if not await may_discard() { return }
+    @untouched = fresh
     @draft = fresh
     @is_new = true
     @has_tried_saving = false
@@ -32,16 +42,7 @@ pub view Editor(on.close) {
   action cancel() {
     skip if running
 
-    is_untouched = @draft == Draft(darkroom.election)
-    if is_untouched
-        or await dialog.confirm(
-          "Discard your changes?",
-          accept: "Discard",
-          decline: "Keep editing",
-          is_destructive: true,
-        ) {
-      await on.close()
-    }
+    if await may_discard() { await on.close() }
   }
 
   <dialog.AlertDialog

@@ -78,6 +78,8 @@ test "only whole numbers of ballots are taken, and a form isn't lost by a slip" 
   tab.type("District 1 batch 1 orange ballots", "21")
   tab.press("escape")
   tab.click("Keep editing")
+  tab.click("A surprise")
+  tab.click("Keep editing")
   expect tab.value("District 1 batch 1 orange ballots") == "21"
   tab.click("Cancel")
   tab.click("Discard")
