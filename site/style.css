@@ -10,6 +10,17 @@
   --radius: 6px;
 }
 
+/* Under a safelight there are no grays. */
+:root, .room {
+  --background: light-dark(#fff, #130908);
+  --card: light-dark(#fff, #1e0f0d);
+  --popover: light-dark(#fff, #2a1512);
+  --muted: light-dark(#f4f0ee, #2a1512);
+  --secondary: light-dark(#f4f0ee, #3a1d19);
+  --accent: light-dark(#f4f0ee, #3a1d19);
+  --border: light-dark(#ddd, #38201b);
+}
+
 :root:has(:modal) { overflow: hidden }
 
 /* Each side has a tone for the dark room, and a deeper one for paper. */

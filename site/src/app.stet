@@ -3,6 +3,7 @@ import widgets/toasts
 import widgets/tooltips
 import ./views/challenge_list { ChallengeList }
 import ./views/district_table { DistrictTable }
+import ./views/guide { Guide }
 import ./views/line { Line }
 import ./views/masthead { Masthead }
 import ./views/scoreboard { Scoreboard }
@@ -33,6 +34,7 @@ view Page() {
       }
       <DistrictTable/>
     </main>
+    <Guide/>
     <dialog.ConfirmDialog/>
     <toasts.ToastList/>
     <tooltips.Tooltips/>

@@ -3,7 +3,7 @@
 canvas { display: block; width: 100% }
 span { font-size: clamp(0.625rem, 2.4cqw, 0.8rem); font-weight: 700; white-space: nowrap }
 
-.edge { position: absolute; left: 0.25em; padding: 0 0.3em }
+.edge { position: absolute; left: 0.25em; max-width: 42%; padding: 0 0.3em; overflow: hidden; text-overflow: ellipsis }
 .edge.amber { top: 0.25em }
 .edge.cyan { bottom: 0.25em }
 .edge.middle { top: 50%; translate: 0 -100% }

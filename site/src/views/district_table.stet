@@ -50,7 +50,7 @@ pub view DistrictTable() {
   ]
   live table = data_table.table(@rows, row => "{row.index}", @columns)
 
-  <section class="desk" aria-labelledby="desk-title">
+  <section aria-labelledby="desk-title">
     <header class="section-head">
       <hgroup>
         <h2 id="desk-title">"The caller's desk at {words.clock(playback.moment)}"</h2>

@@ -41,7 +41,7 @@ test "changing the ballots keeps each order, and recounts the line" {
   tab = open_small()
   tab.click("Hang on the line")
   open_editor(tab)
-  tab.click("Remove District 1 batch 1")
+  tab.click("Remove District 1 batch 2")
   tab.click("Add a town batch to District 2")
   fill_batch(tab, "District 2 batch 3", "5", "300")
   tab.click("Cast these ballots")

@@ -40,8 +40,12 @@ pub view Masthead() {
       >
         <Icon name={icons.redo_2}/>
       </button>
-      <button on.click={sharing.copy_link()}><Icon name={icons.link}/>"Copy link"</button>
-      <button on.click={@is_editing = true}><Icon name={icons.pencil}/>"Invent an election"</button>
+      <button aria-label="Copy link" on.click={sharing.copy_link()}>
+        <Icon name={icons.link}/><span class="wide-only">"Copy link"</span>
+      </button>
+      <button aria-label="Invent an election" on.click={@is_editing = true}>
+        <Icon name={icons.pencil}/><span class="wide-only">"Invent an election"</span>
+      </button>
     </div>
   </header>
   if @is_editing { <Editor on.close={@is_editing = false}/> }

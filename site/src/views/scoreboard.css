@@ -2,13 +2,13 @@
 header { display: flex; flex-wrap: wrap; align-items: center; gap: 0.5rem 0.8rem }
 
 .clock {
-  min-width: 8.6rem;
+  min-width: 5.8em;
   padding: 0.1rem 0.6rem;
   border: 1px solid #3d1512;
   border-radius: 6px;
   background: #080303;
   color: #ff6a55;
-  font: 700 1.5rem/1.4 var(--typed);
+  font: 700 clamp(1.1rem, 3vw, 1.5rem) / 1.4 var(--typed);
   text-align: right;
   text-shadow: 0 0 12px #ff3b22;
 }

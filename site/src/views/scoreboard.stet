@@ -43,9 +43,7 @@ pub view Scoreboard() {
         <p class="possible">{words.possible(darkroom.election, @returns)}</p>
         <p class="share">
           "How the counted ballots are split"
-          if not playback.is_sealed and not playback.is_over {
-            ". The caller can't see the dotted part."
-          }
+          if not playback.is_sealed and not playback.is_over { " (dotted: still to come)" }
         </p>
       </figcaption>
     </figure>

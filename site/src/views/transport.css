@@ -1,4 +1,4 @@
-.transport { display: flex; align-items: center; gap: 0.15rem }
+.transport { position: relative; display: flex; align-items: center; gap: 0.15rem }
 .transport .primary { min-width: 8.5rem; margin-right: 0.5rem }
 .transport input { flex: 1; min-width: 3rem }
 

@@ -6,14 +6,16 @@ canvas { display: block; width: 100%; border-radius: 4.2cqw; box-shadow: 0 14px 
   display: flex;
   align-items: center;
   gap: 0.2em;
-  width: auto;
+  width: max-content;
+  max-width: 10em;
   min-height: 0;
-  padding: 0.1em 0.45em;
+  padding: 0.15em 0.45em;
   border-radius: 2px;
   background: #fbf5e9dd;
   color: var(--ink);
-  font: 700 max(0.5rem, 1.65cqw) / 1.4 var(--typed);
-  white-space: nowrap;
+  font: 700 max(0.5rem, 1.65cqw) / 1.25 var(--typed);
+  white-space: normal;
+  overflow-wrap: anywhere;
   translate: -50% 2.2cqw;
 }
 

@@ -1,0 +1,48 @@
+import test_tabs { css, open_tab, wait }
+import ./rules/election { Batch, Election, Kind, max_batches, max_districts, max_votes }
+import ./rules/work { Print, Work }
+import ./views/visit { open_small, open_with, tallies, text_of }
+
+with test_tabs
+
+fn largest_work() -> Work {
+  election = Election {
+    place: "The Commonwealth of Wham",
+    amber_name: "Wilhelmina Wolstenholmes",
+    cyan_name: "Maximilian Featherstones",
+    map_seed: 3,
+    districts: List.filled_by(max_districts, at => "Much Wenlock on Marsh {at}"),
+    batches: List.filled_by(max_batches, id => {
+      cyan = if id == 0 { max_votes - 1 } else { max_votes }
+      Batch { id, district: id / 6, kind: Kind.all[id % 3], amber: max_votes, cyan }
+    }),
+  }
+
+  Work { election, prints: [Print { id: 1, title: "By a whisker", order: [] }] }
+}
+
+test "a first visit opens on a lead that won't last" {
+  set_time_limit(2m)
+  tab = open_tab("/")
+  expect text_of(tab, ".headline") == "Indigo leads, for now"
+  expect text_of(tab, ".final dd") == "30,638 | 25,426 | 30,638 | 25,426"
+  expect tab.has_text(css("footer.columns"), "Each grain is one ballot.")
+  tab.click("Skip to the end")
+  expect text_of(tab, ".headline") == "Marigold wins"
+}
+
+test "the largest election is won by a single ballot, and fits a phone" {
+  set_time_limit(2m)
+  tab = open_with(largest_work())
+  tab.resize(360, 740)
+  tab.click("Skip to the end")
+  wait(1s)
+  expect tallies(tab) == "71,999,928 | 71,999,927 | 0"
+  expect text_of(tab, ".print .certain") == "Certain at 2:00 pm"
+  expect not tab.overflows_horizontally(css("html"))
+}
+
+test "clicking about at random breaks nothing" {
+  set_time_limit(5m)
+  open_small().run_random_steps(80)
+}

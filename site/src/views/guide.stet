@@ -1,0 +1,36 @@
+import ../picture/grains { ballots_per_grain }
+import ../state/darkroom
+
+pub view Guide() {
+  live per_grain = ballots_per_grain(darkroom.election)
+
+  <footer class="columns">
+    <section>
+      <h3>"The map"</h3>
+      <p>
+        if @per_grain == 1 {
+          "Each grain is one ballot. "
+        } else {
+          "Each grain is up to {@per_grain.with_commas()} ballots. "
+        }
+        "Town ballots crowd together, country ballots settle over the hills, and mail lines the post roads. "
+        "A district is toned once it's called. Click its name to watch its own count."
+      </p>
+    </section>
+    <section>
+      <h3>"The band"</h3>
+      <p>
+        "Its top edge gives every uncounted ballot to {darkroom.election.amber_name}, and its bottom edge "
+        "gives them all to {darkroom.election.cyan_name}. The winner is certain once the whole band is "
+        "clear of the tie line."
+      </p>
+    </section>
+    <section>
+      <h3>"The caller"</h3>
+      <p>
+        "The caller knows how many ballots are uncounted, but never how they were cast. With no guesses "
+        "to make, there are no calls to take back. The election goes to whoever has the most ballots in all."
+      </p>
+    </section>
+  </footer>
+}
