@@ -52,14 +52,29 @@ fn ballots_in(race: Race, batch: Batch) -> Int {
 }
 
 pub proof fn the_totals_are_the_ballots_cast(night: Night, race: Race) {
-  claim night.totals(race).amber == night.cast.sum(batch => amber_in(race, batch))
-  claim night.totals(race).cyan == night.cast.sum(batch => cyan_in(race, batch))
+  claim night.totals(race).amber
+    == night.cast.sum(batch => if race.includes(batch) { batch.amber } else { 0 })
+  claim night.totals(race).cyan
+    == night.cast.sum(batch => if race.includes(batch) { batch.cyan } else { 0 })
   claim night.totals(race).uncounted == 0
 }
 
 pub proof fn every_order_ends_with_the_same_totals(one: Night, other: Night, race: Race) {
   require one.cast == other.cast
   claim one.totals(race) == other.totals(race)
+}
+
+pub proof fn each_moment_counts_the_next_batch(night: Night, race: Race, moment: Size) {
+  require moment < night.order.size
+
+  spec batch = night.order[moment]
+  spec now = night.returns(race, moment)
+  spec next = night.returns(race, moment + 1)
+  claim if race.includes(batch) {
+    next.amber == now.amber + batch.amber and next.cyan == now.cyan + batch.cyan
+  } else {
+    next == now
+  }
 }
 
 pub proof fn counting_only_moves_ballots(night: Night, race: Race, now: Size, later: Size) {
