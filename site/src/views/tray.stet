@@ -34,8 +34,8 @@ view Picture() {
     }
 
     if edit @sheet is some(sheet) {
-      sheet.develop(darkroom.atlas, darkroom.night, coats)
-      sheet.show(target, darkroom.atlas, darkroom.night, playback.moment)
+      sheet.develop(darkroom.atlas, darkroom.night, playback.moment, coats)
+      sheet.show(target, darkroom.atlas, darkroom.night)
     }
   }
 

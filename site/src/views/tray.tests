@@ -58,9 +58,12 @@ test "the map gives away nothing about uncounted ballots" {
   expect seen[0] == seen[1] and hue(seen[0]) == "amber"
 }
 
-test "a district's label takes a color only when it's called" {
+test "a district and its label take a color only when it's called" {
+  set_time_limit(2m)
   tab = open_small()
+  expect hues(tab) == "paper cyan"
   expect text_of(tab, ".label.cyan") == "South" and text_of(tab, ".label.amber") == ""
   tab.click("Next batch")
   expect text_of(tab, ".label.cyan") == "South" and text_of(tab, ".label.amber") == "North"
+  expect hue(color_in(tab, "#map", 0.38, 0.72)) == "amber"
 }
