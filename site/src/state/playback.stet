@@ -5,16 +5,17 @@ import ./darkroom
 
 const time_per_batch = 900ms
 
-// The page opens partway through a night, so that there's already something in the tray.
-var position: Size = darkroom.night.end() / 2
+live seal = storage.slot("sealed", false)
+
+// The page opens partway through a night, so that there's already something in the tray. But that
+// would spoil a sealed one.
+var position: Size = if @seal.value { 0 } else { darkroom.night.end() / 2 }
 
 pub var is_playing = false
 
 // The election may have lost batches since the position was set.
 pub live moment: Size = min(@position, darkroom.night.end())
 pub live is_over = @moment == darkroom.night.end()
-
-live seal = storage.slot("sealed", false)
 
 // While the uncounted batches are sealed, the page shows only what the caller knows.
 pub live is_sealed = @seal.value

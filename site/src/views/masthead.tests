@@ -35,6 +35,8 @@ test "the seal outlasts a reload, and lifts as the batches are counted" {
   tab = open_small()
   tab.click("No peeking")
   tab.reload()
+  expect text_of(tab, ".headline") == "Nothing counted yet"
+  tab.type("Time of night", "2")
   expect text_of(tab, ".frame:not(.counted) .votes") == "200 sealed | 80 sealed | 20 sealed"
   expect not tab.is_visible("On the line")
   tab.click("Skip to the end")
