@@ -32,6 +32,10 @@ test "two nights hang side by side, with their own stories and the same final co
   // By 8:30 South has been called on the first night only.
   expect hue_of_south(tab, 1) == "cyan" and hue_of_south(tab, 2) == "paper"
 
+  // Ann could then still reach 66% on the first night, and 96% on the second.
+  expect hue(color_in(tab, "#print-1 .band canvas", 0.4, 0.12)) == "paper"
+  expect hue(color_in(tab, "#print-2 .band canvas", 0.4, 0.12)) == "amber"
+
   tab.click("Show me: Cliffhanger")
   tab.click("Hang on the line")
   expect tab.texts(css(".print .certain"))

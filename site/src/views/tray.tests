@@ -43,6 +43,9 @@ test "grains surface where and when their batch is counted, and go when it's unc
   expect hues(tab) == "paper paper"
   tab.click("Next batch")
   expect hues(tab) == "paper cyan"
+  tab.click("Sort")
+  tab.click("One district at a time")
+  expect hues(tab) == "amber paper"
 }
 
 test "the map gives away nothing about uncounted ballots" {
