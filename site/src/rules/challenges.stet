@@ -74,9 +74,9 @@ fn solve(stunt: Stunt, night: Night) -> List<Batch> {
     :landslide => night.cast.sorted_by(batch => -batch.lead(side))
     :comeback => night.cast.sorted_by(batch => batch.lead(side))
     :seesaw => seesaw(night.cast)
-    // The winner is certain on passing half of all the ballots, so only the winner's own matter.
-    :early_night => night.cast.sorted_by(batch => -batch.votes(side))
-    :cliffhanger => night.cast.sorted_by(batch => batch.votes(side))
+    // The winner is certain on passing half of all the ballots, and a tie at the last ballot.
+    :early_night => night.cast.sorted_by(batch => (-batch.votes(side), -batch.size()))
+    :cliffhanger => night.cast.sorted_by(batch => (batch.votes(side), batch.size()))
   }
 }
 

@@ -1,5 +1,5 @@
 import random
-import ./fixtures { Sketch, batches_from, small_election }
+import ./fixtures { Few, Sketch, batches_from, small_election }
 
 test "only a seesaw's solution can be beaten" (sketches: List<Sketch>, seed: u16) {
   as_cast = Night(batches_from(sketches[..min(sketches.size, 8)]), [])
@@ -20,4 +20,11 @@ test "an election of one batch offers no comeback, seesaw or change of hour" {
   election = Election { ..small_election(), batches: [small_election().batches[0]] }
   expect challenges_for(election).map(challenge => challenge.brief(election))
     == ["Put Cyd 100 ahead."]
+}
+
+test "a tie is certain sooner if an empty batch is counted last" {
+  votes: List<(Few, Few)> = [(0, 0), (1, 0), (0, 1)]
+  sketches = votes.map(((amber, cyan)) => Sketch { district: 0, kind: :town, amber, cyan })
+  night = Night(batches_from(sketches), [])
+  expect Stunt.early_night.score(Night(solve(:early_night, night), [])) == 2
 }
