@@ -30,9 +30,24 @@ pub fn certain_at(night: Night, race: Race) -> Size {
 pub fn called_by(night: Night, race: Race, now: Size) -> Size? {
   require now <= night.end()
   claim (result is none) == (call(night.returns(race, now)) == :open)
-  claim if result is some(moment) { moment <= now }
+  claim if result is some(moment) {
+    moment <= now
+      and call(night.returns(race, moment)) == call(night.returns(race, now))
+      and every earlier in 0..moment { call(night.returns(race, earlier)) == :open }
+  }
 
-  if call(night.returns(race, now)) == :open { none } else { certain_at(night, race) }
+  if call(night.returns(race, now)) == :open { return none }
+
+  proof a_call_is_never_reversed(night, race, now, night.end())
+  certain_at(night, race)
+}
+
+// The time on the scoreboard stays put for the rest of the night, and is the time on the print.
+pub proof fn the_time_of_a_call_never_moves(night: Night, race: Race, now: Size, later: Size) {
+  require now <= later <= night.end()
+  require called_by(night, race, now) is not none
+  claim called_by(night, race, later) == called_by(night, race, now)
+  claim called_by(night, race, now) == certain_at(night, race)
 }
 
 // This is 0 for a side that never leads.

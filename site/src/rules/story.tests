@@ -32,3 +32,8 @@ test "the lead changes only when it reaches the other side" {
 test "a tie is certain only at the last ballot" {
   expect certain_at(night_of([(9, 0), (0, 8), (0, 1)]), :overall) == 3
 }
+
+test "a call has no time until it's made, and then keeps the one it had" {
+  night = night_of([(3, 0), (6, 0), (0, 2), (0, 1)])
+  expect List.filled_by(5, now => called_by(night, :overall, now)) == [none, none, 2, 2, 2]
+}
