@@ -19,7 +19,11 @@ pub fn Returns.counted(self) -> Int { @amber + @cyan }
 pub fn Returns.total(self) -> Int { @amber + @cyan + @uncounted }
 
 // This is negative for the side that's behind.
-pub fn Returns.lead(self, side: Side) -> Int { @votes(side) - @votes(side.rival()) }
+pub fn Returns.lead(self, side: Side) -> Int {
+  claim result == if side == :amber { @amber - @cyan } else { @cyan - @amber }
+
+  @votes(side) - @votes(side.rival())
+}
 
 pub fn Returns.leader(self) -> Side? {
   if @amber > @cyan { Side.amber } else if @cyan > @amber { Side.cyan } else { none }

@@ -2,11 +2,32 @@
 // the result became certain.
 import ./caller { Returns, Side, call }
 import ./election { Race }
-import ./night { Night, a_call_is_never_reversed }
+import ./night { Night, a_call_is_never_reversed, counting_only_moves_ballots }
 
 // A race's returns at every moment, from before the first batch to after the last.
 pub fn timeline(night: Night, race: Race) -> List<Returns> {
+  claim result.size == night.end() + 1
+  claim every moment in 0..=night.end() { result[moment] == night.returns(race, moment) }
+
   List.filled_by(night.end() + 1, moment => night.returns(race, moment))
+}
+
+// Each band that's drawn lies within all those before it, and has the final result inside it.
+pub proof fn the_bands_close_on_the_result(
+  night: Night,
+  race: Race,
+  side: Side,
+  now: Size,
+  later: Size,
+) {
+  require now <= later <= night.end()
+
+  spec wide = timeline(night, race)[now].band(side)
+  spec narrow = timeline(night, race)[later].band(side)
+  claim wide.least <= narrow.least <= night.totals(race).votes(side) <= narrow.most <= wide.most
+
+  counting_only_moves_ballots(night, race, now, later)
+  counting_only_moves_ballots(night, race, later, night.end())
 }
 
 // The first moment at which the race is called. A tie is only certain when its last ballot is in.
@@ -48,21 +69,50 @@ pub proof fn the_time_of_a_call_never_moves(night: Night, race: Race, now: Size,
   require called_by(night, race, now) is not none
   claim called_by(night, race, later) == called_by(night, race, now)
   claim called_by(night, race, now) == certain_at(night, race)
+
+  a_call_is_never_reversed(night, race, now, later)
 }
 
 // This is 0 for a side that never leads.
 pub fn biggest_lead(night: Night, side: Side) -> Int {
+  claim every moment in 0..=night.end() { night.returns(:overall, moment).lead(side) <= result }
+  claim any moment in 0..=night.end() { night.returns(:overall, moment).lead(side) == result }
+
   var biggest = 0
   for returns in timeline(night, :overall) { biggest = max(biggest, returns.lead(side)) }
   biggest
 }
 
+// Who was ahead when the race was last not level.
+spec fn last_ahead(line: [Returns]) -> Side? {
+  now = try line.last()
+  if now.amber == now.cyan { return last_ahead(line[..line.size - 1]) }
+  if now.amber > now.cyan { Side.amber } else { Side.cyan }
+}
+
+// Whether one side is ahead at this moment, and the last to be ahead before it was the other.
+spec fn is_overtaking(line: [Returns], moment: Int) -> Bool {
+  now = line.get(moment) else return false
+  match last_ahead(line[..moment]) {
+    some(:amber) => now.cyan > now.amber
+    some(:cyan) => now.amber > now.cyan
+    none => false
+  }
+}
+
 // How often the lead passes from one side to the other. Drawing level isn't a change.
 pub fn lead_changes(night: Night) -> Int {
-  leaders = timeline(night, :overall).filter_map(returns => returns.leader())
-  var changes = 0
-  for at in 1..leaders.size {
-    if leaders[at] != leaders[at - 1] { changes += 1 }
+  spec line = timeline(night, :overall)
+  claim result == range_list(0, line.size).count(moment => is_overtaking(line, moment))
+
+  var changes = 0, last_leader: Side? = none
+  for at, count in timeline(night, :overall) {
+    invariant last_leader == last_ahead(line[..at])
+    invariant changes == range_list(0, at).count(moment => is_overtaking(line, moment))
+
+    leader = count.leader() else continue
+    if last_leader == leader.rival() { changes += 1 }
+    last_leader = leader
   }
 
   changes

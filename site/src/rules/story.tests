@@ -27,6 +27,7 @@ test "two orders tell different stories" {
 test "the lead changes only when it reaches the other side" {
   expect lead_changes(night_of([(2, 0), (0, 2), (1, 0)])) == 0
   expect lead_changes(night_of([(2, 0), (0, 2), (0, 1)])) == 1
+  expect lead_changes(night_of([(1, 1), (0, 1), (2, 0), (0, 1), (1, 1), (0, 1), (3, 0)])) == 3
 }
 
 test "a tie is certain only at the last ballot" {
