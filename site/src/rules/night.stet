@@ -8,11 +8,26 @@ pub type Night { pub readonly cast: List<Batch>, pub readonly order: List<Batch>
   claim is_permutation(@order, @cast)
   claim @order.size <= max_batches
 
+// Whether someone who chose these `ids` would expect one batch to be counted before the other.
+pub spec fn may_precede(one: Batch, other: Batch, cast: [Batch], ids: [Int]) -> Bool {
+  match (ids.find(one.id), ids.find(other.id)) {
+    (some(first), some(second)) => first <= second
+    (some(_), none) => true
+    (none, some(_)) => false
+    (none, none) => appears_before(cast, one, other)
+  }
+}
+
 // Counts the batches in the order of their `ids`, and then any that aren't listed. The ids only
 // rank the batches, so even a list that's stale or made up can't add or lose a ballot.
 pub fn Night.new(cast: [Batch], ids: [Int]) -> Night {
   require cast.size <= max_batches
   claim result.cast == cast
+  claim every later in 0..result.order.size {
+    every earlier in 0..later {
+      may_precede(result.order[earlier], result.order[later], cast, ids)
+    }
+  }
 
   Night { cast: copy cast, order: cast.sorted_by(batch => ids.find(batch.id) else ids.size) }
 }
@@ -49,6 +64,21 @@ fn cyan_in(race: Race, batch: Batch) -> Int {
 
 fn ballots_in(race: Race, batch: Batch) -> Int {
   if race.includes(batch) { batch.size() } else { 0 }
+}
+
+// A student who lists every batch once gets just that order.
+pub proof fn batches_are_counted_as_chosen(cast: [Batch], chosen: [Batch]) {
+  require cast.size <= max_batches and cast.all_distinct(batch => batch.id)
+  require is_permutation(chosen, cast)
+  claim Night(cast, chosen.map(batch => batch.id)).order == chosen
+}
+
+// Only a night's ids are saved, hung or sent in a link, and they bring back the same night.
+pub proof fn its_ids_bring_a_night_back(night: Night) {
+  require night.cast.all_distinct(batch => batch.id)
+  claim Night(night.cast, night.ids()) == night
+
+  batches_are_counted_as_chosen(night.cast, night.order)
 }
 
 pub proof fn the_totals_are_the_ballots_cast(night: Night, race: Race) {
