@@ -69,3 +69,7 @@ pub fn Race.includes(self, batch: Batch) -> Bool {
     :district(index) => batch.district == index
   }
 }
+
+pub proof fn batch_ids_are_distinct(election: Election) {
+  claim election.batches.all_distinct(batch => batch.id)
+}

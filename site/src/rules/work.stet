@@ -1,6 +1,6 @@
 import json { Json }
-import ./election { Election }
-import ./night { Night }
+import ./election { Election, batch_ids_are_distinct }
+import ./night { Night, its_ids_bring_a_night_back }
 
 pub const max_prints = 12
 
@@ -16,6 +16,7 @@ pub Work is Json
 
 pub fn Work.night(self, order: [Int]) -> Night {
   claim result.cast == @election.batches
+  claim result.order == Night(@election.batches, order).order
 
   Night(@election.batches, order)
 }
@@ -30,7 +31,11 @@ pub fn Work.revise(edit self, election: Election) {
   for edit print in @prints { print.order = Night(election.batches, print.order).ids() }
 }
 
-pub fn Work.is_in_tray(self, print: Print) -> Bool { @night(print.order) == @night(@order) }
+pub fn Work.is_in_tray(self, print: Print) -> Bool {
+  claim result == (@night(print.order).order == @night(@order).order)
+
+  @night(print.order) == @night(@order)
+}
 
 pub type Obstacle = already_hung | line_is_full
 
@@ -42,9 +47,41 @@ pub fn Work.obstacle(self) -> Obstacle? {
 }
 
 pub fn Work.hang(edit self, title: Str) {
+  spec before = old self
+  spec is_new = not before.prints.any(print => before.is_in_tray(print))
+  claim identical(@election, before.election) and @order == before.order
+  claim if is_new and before.prints.size < max_prints {
+    @prints.last() is some(hung)
+      and @prints == before.prints + [hung]
+      and hung.title == title
+      and before.is_in_tray(hung)
+      and every print in before.prints { print.id != hung.id }
+  } else {
+    @prints == before.prints
+  }
+
   if @obstacle() is not none { return }
 
+  proof batch_ids_are_distinct(@election)
+  proof its_ids_bring_a_night_back(@night(@order))
   var id: u32 = 1
   while @prints.any(print => print.id == id) { id += 1 }
   @prints.push(Print { id, title, order: @night(@order).ids() })
+}
+
+pub fn Work.rename(edit self, id: u32, title: Str) {
+  claim identical(@election, old @election) and @order == old @order
+  claim @prints
+    == (old @prints).map(print => if print.id == id { Print { ..print, title } } else { print })
+
+  for edit print in @prints {
+    if print.id == id { print.title = title }
+  }
+}
+
+pub fn Work.take_down(edit self, id: u32) {
+  claim identical(@election, old @election) and @order == old @order
+  claim @prints == (old @prints).filter(print => print.id != id)
+
+  @prints.retain(print => print.id != id)
 }

@@ -60,10 +60,6 @@ pub fn hang() {
   change(work => work.hang(title))
 }
 
-pub fn rename(id: u32, title: Str) {
-  change(work => if edit work.prints.first_where(print => print.id == id) is some(print) {
-    print.title = title
-  })
-}
+pub fn rename(id: u32, title: Str) { change(work => work.rename(id, title)) }
 
-pub fn take_down(id: u32) { change(work => work.prints.retain(print => print.id != id)) }
+pub fn take_down(id: u32) { change(work => work.take_down(id)) }
