@@ -32,7 +32,11 @@ pub fn Night.new(cast: [Batch], ids: [Int]) -> Night {
   Night { cast: copy cast, order: cast.sorted_by(batch => ids.find(batch.id) else ids.size) }
 }
 
-pub fn Night.ids(self) -> List<Int> { @order.map(batch => batch.id) }
+pub fn Night.ids(self) -> List<Int> {
+  claim result.size == @order.size and every at, batch in @order { result[at] == batch.id }
+
+  @order.map(batch => batch.id)
+}
 
 // The moment when the last batch has been counted.
 pub fn Night.end(self) -> Size { @order.size }

@@ -1,6 +1,6 @@
 import json { Json }
 import ./election { Election, batch_ids_are_distinct }
-import ./night { Night, its_ids_bring_a_night_back }
+import ./night { Night, its_ids_bring_a_night_back, may_precede }
 
 pub const max_prints = 12
 
@@ -21,14 +21,47 @@ pub fn Work.night(self, order: [Int]) -> Night {
   Night(@election.batches, order)
 }
 
+// Whether `after` counts the batches that it shares with `before` in the same order, and any new
+// ones last.
+pub spec fn keeps_order(before: Night, after: Night) -> Bool {
+  every later in 0..after.order.size {
+    every earlier in 0..later {
+      may_precede(after.order[earlier], after.order[later], after.cast, before.ids())
+    }
+  }
+}
+
 // Every order keeps the batches that it still can, and counts the new ones last.
 pub fn Work.revise(edit self, election: Election) {
-  @order = @night(@order).ids()
-  @election = election
+  spec before = old self
+  claim @election == election
+  claim keeps_order(before.night(before.order), @night(@order))
+  claim @prints.size == before.prints.size
+  claim every at, was in before.prints {
+    @prints[at].id == was.id
+      and @prints[at].title == was.title
+      and keeps_order(before.night(was.order), @night(@prints[at].order))
+  }
 
-  // A removed batch's id may be used again later.
-  @order = @night(@order).ids()
-  for edit print in @prints { print.order = Night(election.batches, print.order).ids() }
+  @order = carry_over(@night(@order), election)
+  for edit print in @prints {
+    print.order = carry_over(Night(@election.batches, print.order), election)
+  }
+
+  @election = election
+}
+
+// A night's order, for a revised election.
+fn carry_over(night: Night, revised: Election) -> List<Int> {
+  claim keeps_order(night, Night(revised.batches, result))
+
+  // A removed batch's id may be used again later, and mustn't find its old place waiting.
+  claim is_permutation(result, revised.batches.map(batch => batch.id))
+
+  carried = Night(revised.batches, night.ids())
+  proof batch_ids_are_distinct(revised)
+  proof its_ids_bring_a_night_back(carried)
+  carried.ids()
 }
 
 pub fn Work.is_in_tray(self, print: Print) -> Bool {
