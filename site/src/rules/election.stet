@@ -55,6 +55,8 @@ fn fit_together(district_count: Int, batches: [Batch]) -> Bool {
 }
 
 pub fn Election.candidate(self, side: Side) -> Str {
+  claim if side == :amber { result == @amber_name } else { result == @cyan_name }
+
   if side == :amber { @amber_name } else { @cyan_name }
 }
 

@@ -126,6 +126,18 @@ pub proof fn a_call_is_never_reversed(night: Night, race: Race, now: Size, later
   counting_only_moves_ballots(night, race, now, later)
 }
 
+// The two margins that the class reads under the band never rule out the true result.
+pub proof fn the_final_margin_is_always_possible(night: Night, race: Race, moment: Size) {
+  require moment <= night.end()
+
+  spec now = night.returns(race, moment)
+  spec end = night.totals(race)
+  claim now.amber - (now.cyan + now.uncounted) <= end.amber - end.cyan
+  claim end.amber - end.cyan <= (now.amber + now.uncounted) - now.cyan
+
+  counting_only_moves_ballots(night, race, moment, night.end())
+}
+
 // If two nights differ only in how their uncounted ballots were cast, the caller is told the same.
 pub proof fn uncounted_ballots_are_secret(one: Night, other: Night, race: Race, moment: Size) {
   require moment <= one.end() and one.end() == other.end()

@@ -16,3 +16,13 @@ test "a margin names whoever it favors" {
   expect [1200, 0, -3].map(lead => margin(small_election(), lead))
     == ["Ann by 1,200", "a tie", "Cyd by 3"]
 }
+
+test "the margins under the band give every uncounted ballot to one side, and then the other" {
+  (amber, cyan, uncounted, caption) = each(
+    (0, 0, 1000, "Still possible: from Cyd by 1,000 to Ann by 1,000"),
+    (60, 40, 20, "Still possible: from a tie to Ann by 40"),
+    (40, 60, 19, "Still possible: from Cyd by 39 to Cyd by 1"),
+    (7, 7, 0, "Final result: a tie"),
+  )
+  expect possible(small_election(), Returns { amber, cyan, uncounted }) == caption
+}
