@@ -73,6 +73,20 @@ pub proof fn the_time_of_a_call_never_moves(night: Night, race: Race, now: Size,
   a_call_is_never_reversed(night, race, now, later)
 }
 
+pub proof fn a_race_stays_certain(night: Night, race: Race, now: Size) {
+  require now <= night.end()
+  claim if certain_at(night, race) <= now {
+    call(night.returns(race, now)) == call(night.totals(race))
+      and called_by(night, race, now) == certain_at(night, race)
+  } else {
+    called_by(night, race, now) is none
+  }
+
+  if certain_at(night, race) <= now {
+    a_call_is_never_reversed(night, race, certain_at(night, race), now)
+  }
+}
+
 // This is 0 for a side that never leads.
 pub fn biggest_lead(night: Night, side: Side) -> Int {
   claim every moment in 0..=night.end() { night.returns(:overall, moment).lead(side) <= result }

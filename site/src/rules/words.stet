@@ -1,6 +1,8 @@
 // How the page puts the count into words.
 import ./caller { Returns, call }
-import ./election { Election }
+import ./election { Election, Race }
+import ./night { Night }
+import ./story
 
 const polls_close_at_minute = 20 * 60
 const minutes_per_batch = 15
@@ -87,4 +89,25 @@ pub fn possible(election: Election, count: Returns) -> Text {
   highest = margin(election, 2 * band.most - count.total())
   if count.uncounted == 0 { return "Final result: {lowest}" }
   "Still possible: from {lowest} to {highest}"
+}
+
+// What the caller's desk says of a race.
+pub fn desk_call(election: Election, night: Night, race: Race, now: Size) -> Text {
+  require now <= night.end()
+
+  // Whatever the desk announces is how the race ends.
+  spec time = clock(story.certain_at(night, race))
+  claim result == match call(night.totals(race)) {
+    _ if now < story.certain_at(night, race) => "Too early to call"
+    :called(:amber) => "{election.amber_name}, at {time}"
+    :called(:cyan) => "{election.cyan_name}, at {time}"
+    else => "Tied, at {time}"
+  }
+
+  proof story.a_race_stays_certain(night, race, now)
+  moment = story.called_by(night, race, now) else return "Too early to call"
+  match call(night.returns(race, now)) {
+    :called(side) => "{election.candidate(side)}, at {clock(moment)}"
+    else => "Tied, at {clock(moment)}"
+  }
 }

@@ -1,7 +1,6 @@
 import fields
 import extra/data_table { column }
 import ../rules/caller { Side, call }
-import ../rules/story
 import ../rules/words
 import ../state/darkroom
 import ../state/playback
@@ -29,11 +28,7 @@ fn row_for(district: Size) -> Row {
     cyan: returns.cyan,
     lead: returns.lead(:amber).abs(),
     uncounted: returns.uncounted,
-    call: match (story.called_by(darkroom.night, :district(district), playback.moment), winner) {
-      (none, _) => "Too early to call"
-      (some(moment), none) => "Tied, at {words.clock(moment)}"
-      (some(moment), some(side)) => "{darkroom.election.candidate(side)}, at {words.clock(moment)}"
-    },
+    call: words.desk_call(darkroom.election, darkroom.night, :district(district), playback.moment),
     winner,
   }
 }
