@@ -138,14 +138,20 @@ pub proof fn the_final_margin_is_always_possible(night: Night, race: Race, momen
   counting_only_moves_ballots(night, race, moment, night.end())
 }
 
+// Whether two nights have counted the same batches by this moment, and those that are still to come
+// have the same districts and sizes, however their ballots were cast.
+pub spec fn look_alike(one: Night, other: Night, moment: Size) -> Bool {
+  moment <= one.order.size
+    and one.order.size == other.order.size
+    and one.order[..moment] == other.order[..moment]
+    and every at in moment..one.order.size {
+      one.order[at].district == other.order[at].district
+        and one.order[at].size() == other.order[at].size()
+    }
+}
+
 // If two nights differ only in how their uncounted ballots were cast, the caller is told the same.
 pub proof fn uncounted_ballots_are_secret(one: Night, other: Night, race: Race, moment: Size) {
-  require moment <= one.end() and one.end() == other.end()
-  require one.order[..moment] == other.order[..moment]
-  require every at in moment..one.end() {
-    one.order[at].district == other.order[at].district
-      and one.order[at].size() == other.order[at].size()
-  }
-
+  require look_alike(one, other, moment)
   claim one.returns(race, moment) == other.returns(race, moment)
 }

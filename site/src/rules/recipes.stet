@@ -10,7 +10,8 @@ pub table Recipe | label: Str {
 }
 
 pub fn Recipe.order(self, batches: [Batch]) -> List<Int> {
-  batches.sorted_by(batch => (@rank(batch), batch.size())).map(batch => batch.id)
+  ranked = batches.map(batch => (@rank(batch), batch.size(), batch.id))
+  ranked.sorted_by(((rank, size, _)) => (rank, size)).map(((_, _, id)) => id)
 }
 
 fn Recipe.rank(self, batch: Batch) -> Int {
@@ -20,4 +21,15 @@ fn Recipe.rank(self, batch: Batch) -> Int {
     (:country_first, :town) | (:towns_first, :country) | (:mail_first, :town) => 1
     else => 2
   }
+}
+
+// Sort works while the batches are sealed, so the order that it gives mustn't be a clue.
+pub proof fn no_recipe_peeks(recipe: Recipe, one: [Batch], other: [Batch]) {
+  require one.size == other.size
+  require every at, batch in one {
+    batch == Batch { ..other[at], amber: batch.amber, cyan: batch.cyan }
+      and batch.size() == other[at].size()
+  }
+
+  claim recipe.order(one) == recipe.order(other)
 }

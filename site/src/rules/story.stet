@@ -2,7 +2,10 @@
 // the result became certain.
 import ./caller { Returns, Side, call }
 import ./election { Race }
-import ./night { Night, a_call_is_never_reversed, counting_only_moves_ballots }
+import ./night {
+  Night, a_call_is_never_reversed, counting_only_moves_ballots, look_alike,
+  uncounted_ballots_are_secret,
+}
 
 // A race's returns at every moment, from before the first batch to after the last.
 pub fn timeline(night: Night, race: Race) -> List<Returns> {
@@ -84,6 +87,17 @@ pub proof fn a_race_stays_certain(night: Night, race: Race, now: Size) {
 
   if certain_at(night, race) <= now {
     a_call_is_never_reversed(night, race, certain_at(night, race), now)
+  }
+}
+
+// Neither the band so far nor the time of a call depends on how uncounted ballots were cast.
+pub proof fn the_story_so_far_is_no_spoiler(one: Night, other: Night, race: Race, now: Size) {
+  require look_alike(one, other, now)
+  claim timeline(one, race)[..now + 1] == timeline(other, race)[..now + 1]
+  claim called_by(one, race, now) == called_by(other, race, now)
+
+  prove every moment in 0..=now { one.returns(race, moment) == other.returns(race, moment) } by {
+    uncounted_ballots_are_secret(one, other, race, moment)
   }
 }
 
