@@ -1,0 +1,116 @@
+// With No peeking on, the page has to look the same however the uncounted ballots were cast.
+import test_tabs { BoundingBox, BrowserTab, TestColor, css, wait }
+import ../picture/shapes { Point }
+import ../rules/caller { Side }
+import ../rules/election { Batch, Election, Race }
+import ../rules/fixtures { small_election }
+import ../rules/invent { invent }
+import ../rules/night { Night }
+import ../rules/recipes { Recipe }
+import ../rules/work { Print, Work }
+import ./visit { open_with }
+
+with test_tabs
+
+// The same night, with every ballot that's uncounted at this moment cast for one side.
+fn swept_by(side: Side, work: Work, moment: Size) -> Work {
+  night = work.night(work.order)
+  batches = night.cast.map(batch => {
+    if night.order[..moment].has(batch) { return batch }
+    amber = if side == :amber { batch.size() } else { 0 }
+    Batch { ..batch, amber, cyan: batch.size() - amber }
+  })
+
+  Work {
+    election: Election { ..work.election, batches },
+    order: work.order,
+    prints: [Print { id: 1, title: "Hung", order: [] }],
+  }
+}
+
+// Points on a canvas are given in fractions of its width and height.
+const grid = List.filled_by(36, at => Point { x: F64(at % 6 + 1) / 7.0, y: F64(at / 6 + 1) / 7.0 })
+
+// A grid would miss the chart's dotted line, so these run along it for more than one dot and gap.
+fn on_dotted_line(night: Night, race: Race) -> List<Point> {
+  ends = [night.end(), night.end() - 1].map(moment => {
+    count = night.returns(race, moment)
+    Point { x: F64(moment) / F64(night.end()), y: F64(count.cyan) / F64(count.counted()) }
+  })
+
+  // A line along the canvas's very edge is read just inside it.
+  List.filled_by(8, step => {
+    point = ends[0].toward(ends[1], (0.01 + 0.002 * F64(step)) * F64(night.end()))
+    Point { ..point, y: min(point.y, 0.999) }
+  })
+}
+
+fn colors(tab: BrowserTab, canvas: Str, points: [Point]) -> List<TestColor> {
+  box = tab.bounding_box(css(canvas))
+  points.map(point => tab.color_at(css(canvas), point.x * box.width, point.y * box.height))
+}
+
+data Sight {
+  words: Text,
+  // Where each candidate's color is used, and how long the bars on the film are.
+  marks: List<List<BoundingBox>>,
+  map: List<TestColor>,
+  band: List<TestColor>,
+  dots: List<TestColor>,
+}
+
+fn look(tab: BrowserTab, dots: [Point]) -> Sight {
+  Sight {
+    words: tab.screen(),
+    marks: [".amber", ".cyan", ".split, .split *"].map(mark => tab.bounding_boxes(css(mark))),
+    map: colors(tab, "#map", grid),
+    band: colors(tab, ".scoreboard canvas", grid),
+    dots: colors(tab, ".scoreboard canvas", dots),
+  }
+}
+
+// Watches the whole election, and then each of these districts.
+fn expect_no_spoilers(work: Work, moment: Size, districts: [Size]) {
+  worlds = Side.all.map(side => swept_by(side, work, moment))
+  races = [Race.overall] + districts.map(district => Race.district(district))
+  var sealed = Map<(Side, Race), Sight>(), open = Map<(Side, Race), (Text, List<TestColor>)>()
+  for side in Side.all {
+    tab = open_with(worlds[Int(side)])
+    tab.type("Time of night", "{moment}")
+    wait(2s)
+    for race in races {
+      if race is :district(at) { tab.click(css(".label", text: work.election.districts[at])) }
+      dots = worlds.flat_map(world => on_dotted_line(world.night(world.order), race))
+      open[(side, race)] = (tab.screen(), colors(tab, ".scoreboard canvas", dots))
+      tab.click("No peeking")
+      sealed[(side, race)] = look(tab, dots)
+      tab.click("No peeking")
+    }
+
+    tab.close()
+  }
+
+  for race in races {
+    expect sealed[(:amber, race)] == sealed[(:cyan, race)]
+
+    // Without the seal they differ, so the test is looking in the right places.
+    (one, other) = (open[(:amber, race)], open[(:cyan, race)])
+    expect one.0 != other.0
+    expect (one.1 != other.1) == (work.night(work.order).returns(race, moment).uncounted > 0)
+  }
+}
+
+test "no moment of a sealed night gives anything away, whichever race is watched" {
+  set_time_limit(5m)
+  work = Work { election: small_election(), order: [2, 1, 5, 3, 4] }
+  expect_no_spoilers(work, each(0..5), [0, 1])
+}
+
+test "a larger sealed night gives nothing away about the batch that's due next" {
+  set_time_limit(5m)
+  (seed, recipe, moment) =
+    each((1, Recipe.by_district, 4), (2, Recipe.mail_first, 9), (3, Recipe.smallest_first, 14))
+  election = invent(u16(seed))
+  work = Work { election, order: recipe.order(election.batches) }
+  expect_no_spoilers(work, moment, [work.night(work.order).order[moment].district])
+}
