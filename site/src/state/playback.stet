@@ -11,17 +11,35 @@ live seal = storage.slot("sealed", false)
 // would spoil a sealed one.
 var position: Size = if @seal.value { 0 } else { darkroom.night.end() / 2 }
 
+// The election that was in the tray when the position was set.
+var counted_election = darkroom.election
+
 pub var is_playing = false
 
-// The election may have lost batches since the position was set.
-pub live moment: Size = min(@position, darkroom.night.end())
+// Undo or another tab may have swapped the election since then. The new one may have fewer batches,
+// and if it's sealed, none of them may be shown yet.
+pub live moment: Size = if @is_sealed and @counted_election != darkroom.election {
+  0
+} else {
+  min(@position, darkroom.night.end())
+}
+
 pub live is_over = @moment == darkroom.night.end()
 
 // While the uncounted batches are sealed, the page shows only what the caller knows.
 pub live is_sealed = @seal.value
 pub live has_secrets = @is_sealed and not @is_over
 
-pub fn set_sealed(wanted: Bool) { @seal.set(wanted) }
+fn set_position(wanted: Int) {
+  @position = wanted.clamp(0, darkroom.night.end())
+  @counted_election = darkroom.election
+}
+
+pub fn set_sealed(wanted: Bool) {
+  // The switch leaves the count where it is, even if the election has been swapped.
+  set_position(@moment)
+  @seal.set(wanted)
+}
 
 var chosen_district: Size? = none
 
@@ -37,11 +55,11 @@ pub fn watch(district: Size?) {
 
 pub fn go_to(wanted: Int) {
   @is_playing = false
-  @position = wanted.clamp(0, darkroom.night.end())
+  set_position(wanted)
 }
 
 pub fn play_or_pause() {
-  if @is_over { @position = 0 }
+  if @is_over { set_position(0) }
   @is_playing = not @is_playing
 }
 
@@ -63,7 +81,7 @@ task count_batches {
 
   while not @is_over {
     await sleep(time_per_batch)
-    @position = min(@moment + 1, darkroom.night.end())
+    set_position(@moment + 1)
   }
 
   @is_playing = false

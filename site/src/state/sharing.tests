@@ -1,4 +1,4 @@
-import test_tabs { BrowserTab, css, open_tab }
+import test_tabs { BrowserTab, css, open_tab, wait }
 import ../views/visit { film, open_small, tallies, text_of }
 
 with test_tabs
@@ -41,4 +41,16 @@ test "a link that was cut short changes nothing" {
   tab.visit(link_from(tab).first_bytes(120))
   expect tab.is_visible("That link is damaged, so nothing was opened.")
   expect tallies(tab) == "30 | 170 | 300"
+}
+
+test "a sealed link isn't spoiled by a tab that was already open" {
+  set_time_limit(2m)
+  teacher = open_small()
+  teacher.click("No peeking")
+  old_tab = open_tab("/", browser: "student")
+  _ = open_tab(link_from(teacher), browser: "student")
+  wait(100ms)
+  expect text_of(old_tab, ".race, .headline") == "Twoshire | Nothing counted yet"
+  old_tab.click("Next batch")
+  expect tallies(old_tab) == "10 | 110 | 380"
 }
