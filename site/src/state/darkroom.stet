@@ -21,19 +21,25 @@ pub live prints = @saved.value.prints
 pub live obstacle = @saved.value.obstacle()
 pub live atlas = Atlas(@election)
 
+// A tab that the browser has frozen doesn't hear what other tabs save, and mustn't write over it.
+fn latest_work() -> Work {
+  @saved.read_again()
+  @saved.value
+}
+
 fn change(make_change: fn(edit Work)) {
-  var work = copy @saved.value
+  var work = latest_work()
   @history.change(edit work, make_change)
   @saved.set(work)
 }
 
 pub fn step_back() {
-  var work = copy @saved.value
+  var work = latest_work()
   if @history.undo(edit work) { @saved.set(work) }
 }
 
 pub fn step_forward() {
-  var work = copy @saved.value
+  var work = latest_work()
   if @history.redo(edit work) { @saved.set(work) }
 }
 

@@ -1,3 +1,4 @@
+import json
 import test_tabs { BrowserTab, css }
 import ../rules/fixtures { small_election }
 import ../rules/work { Work, max_prints }
@@ -66,4 +67,33 @@ test "a full line takes another print once one comes down" {
   tab.click("Take down 3")
   tab.click("Hang on the line")
   expect tab.count(css(".print")) == max_prints and tab.count(css(".in-tray")) == 1
+}
+
+test "a tab that slept through another's work doesn't erase it" {
+  set_time_limit(2m)
+  tab = open_small()
+  tab.click("Reverse")
+  tab.click("Shuffle")
+  tab.click("Undo")
+  theirs = Work {
+    election: small_election(),
+    prints: [Print { id: 1, title: "Theirs", order: [3] }],
+  }
+
+  tab.store(:local, "darkroom", json.encode(theirs), is_heard: false)
+  tab.click(each("Reverse", "Undo", "Redo"))
+  tab.reload()
+  expect tab.count(css(".print")) == 1
+}
+
+test "work goes on in the tab when the browser has no room to save it" {
+  set_time_limit(2m)
+  tab = open_small()
+  tab.set_storage_full(true)
+  tab.click("Reverse")
+  expect film(tab) == "10 70 160 20 10"
+  tab.click("Hang on the line")
+  expect film(tab) == "10 70 160 20 10" and tab.count(css(".in-tray")) == 1
+  tab.click("Undo")
+  expect film(tab) == "10 70 160 20 10" and tab.count(css(".print")) == 0
 }
