@@ -50,6 +50,10 @@ pub fn blank(map_seed: u16) -> Draft {
 }
 
 fn Draft.fresh_id(edit self) -> Int {
+  claim not (old @used_ids).has(result)
+  claim identical(self, Draft { ..old self, used_ids: @used_ids })
+  claim @used_ids == old @used_ids + [result]
+
   var id = 1
   while @used_ids.has(id) { id += 1 }
   @used_ids.push(id)
@@ -76,8 +80,14 @@ pub fn Draft.add_batch(edit self, district: Size, kind: Kind) {
   @districts[district].batches.push(DraftBatch { id, kind })
 }
 
+spec fn typed_total(rows: [DraftDistrict], side: Side) -> Int {
+  rows.sum(row => row.batches.sum(typed => typed.votes(side)))
+}
+
 // The side's ballots in the fields that are filled in.
 pub fn Draft.votes(self, side: Side) -> Int {
+  claim result == typed_total(@districts, side)
+
   @districts.sum(district => district.batches.sum(batch => batch.votes(side)))
 }
 
@@ -85,7 +95,30 @@ fn DraftBatch.votes(self, side: Side) -> Int {
   (if side == :amber { @amber } else { @cyan }) else 0
 }
 
+spec fn is_cast(typed: DraftBatch, district: Int, batches: [Batch]) -> Bool {
+  any batch in batches {
+    (batch.id, batch.district, batch.kind) == (typed.id, district, typed.kind)
+      and typed.amber == batch.amber
+      and typed.cyan == batch.cyan
+  }
+}
+
 pub fn Draft.finish(self) -> Election {
+  claim if succeeds {
+    every at, row in @districts {
+      every typed in row.batches { is_cast(typed, at, result.batches) }
+    }
+  }
+
+  // The totals that the form promises are those of the ballots that it casts.
+  claim if succeeds {
+    result.batches.sum(batch => batch.amber) == typed_total(@districts, :amber)
+  }
+
+  claim if succeeds {
+    result.batches.sum(batch => batch.cyan) == typed_total(@districts, :cyan)
+  }
+
   place = name_for("The place", @place)
   amber_name = name_for("The orange candidate", @amber_name)
   cyan_name = name_for("The blue candidate", @cyan_name)
@@ -97,6 +130,13 @@ pub fn Draft.finish(self) -> Election {
 
   var districts = List<Name>(), batches = List<Batch>()
   for index, district in @districts {
+    invariant every at in 0..index {
+      every typed in @districts[at].batches { is_cast(typed, at, batches) }
+    }
+
+    invariant batches.sum(batch => batch.amber) == typed_total(@districts[..index], :amber)
+    invariant batches.sum(batch => batch.cyan) == typed_total(@districts[..index], :cyan)
+
     name = name_for("District {index + 1}", district.name)
     if districts.any(other => are_alike(name, other)) {
       fail Unfinished { advice: "Two districts are named {name}." }
@@ -106,7 +146,7 @@ pub fn Draft.finish(self) -> Election {
       fail Unfinished { advice: "{name} needs at least one batch." }
     }
 
-    for batch in district.batches { batches.push(batch.finish(index, name)) }
+    batches.append(district.batches.map(batch => batch.finish(index, name)))
     districts.push(name)
   }
 
@@ -121,6 +161,11 @@ pub fn Draft.advice(self) -> Text? {
 }
 
 fn DraftBatch.finish(self, district: Size, district_name: Str) -> Batch {
+  claim if succeeds { @amber == result.amber and @cyan == result.cyan }
+  claim if succeeds {
+    result.id == @id and result.kind == @kind and result.district == district
+  }
+
   which = "A {@kind.name} batch in {district_name}"
   (some(amber), some(cyan)) = (@amber, @cyan)
     else fail Unfinished { advice: "{which} needs a number for each candidate." }

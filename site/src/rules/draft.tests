@@ -33,4 +33,23 @@ test "adding stops at the limits of an election" {
   expect draft.districts.map(district => district.batches.size) == List.filled(12, 6)
 }
 
+test "the fullest form is accepted" {
+  var draft = Draft { ..blank(0), place: "x".repeat(24), amber_name: "Ann", cyan_name: "Cyd" }
+  for _ in 0..11 { draft.add_district() }
+  for turn in 0..36 { draft.add_batch(turn % 12, :mail) }
+  for edit district in draft.districts {
+    district.name = "Ward {district.id}"
+    for edit batch in district.batches { batch = DraftBatch { ..batch, amber: 999_999, cyan: 0 } }
+  }
+
+  expect draft.finish().batches.sum(batch => batch.amber) == 71_999_928
+}
+
+test "a new batch never takes the id of one that was just removed" {
+  var draft = Draft(small_election())
+  draft.districts[1].batches.clear()
+  for _ in 0..6 { draft.add_batch(1, :town) }
+  expect draft.districts[1].batches.count(batch => batch.id > 5) == 6
+}
+
 expect Draft(sample).finish() == sample

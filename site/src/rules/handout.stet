@@ -13,3 +13,7 @@ pub fn read_handout(code: Str) -> Handout? {
   bytes = try codec.from_base64_exact(code, codec.base64_url_safe)
   json.try_decode<Handout>(try bytes.utf8())
 }
+
+pub proof fn a_link_opens_what_was_shared(handout: Handout) {
+  claim read_handout(handout.code()) == handout
+}
