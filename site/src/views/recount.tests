@@ -1,0 +1,152 @@
+// The proofs stop where a view begins. These tests read a whole night off the page, and compare it
+// with a plain recount that calls none of the rules.
+import test_tabs { BrowserTab, css, open_tab }
+import ../rules/election { Batch, Election }
+import ../rules/fixtures { small_election }
+import ../rules/handout { Handout }
+import ./visit { film, tallies, text_of }
+
+with test_tabs
+
+const times: List<Text> = [
+  "8:00 pm", "8:15 pm", "8:30 pm", "8:45 pm", "9:00 pm", "9:15 pm", "9:30 pm",
+]
+
+const districts: List<Text> = ["North", "South", "Moor"]
+
+// A batch's district, and its ballots for Ann and for Cyd.
+type Sack = (Size, Int, Int)
+data Count { ann: Int = 0, cyd: Int = 0, left: Int = 0 }
+
+fn recount(sacks: [Sack], district: Size?, moment: Int) -> Count {
+  var count = Count {}
+  for at, (from, ann, cyd) in sacks {
+    if district is not none and district != from { continue }
+    if at < moment {
+      count.ann += ann
+      count.cyd += cyd
+    } else {
+      count.left += ann + cyd
+    }
+  }
+
+  count
+}
+
+// The result, if every way to split the ballots that are left gives the same one.
+fn Count.sure_result(self) -> Text? {
+  results = List.filled_by(@left + 1, more => winner(@ann + more - (@cyd + @left - more)))
+  if results.all(result => result == results[0]) { results[0] } else { none }
+}
+
+fn winner(lead: Int) -> Text {
+  if lead > 0 { "Ann" } else if lead < 0 { "Cyd" } else { "Tied" }
+}
+
+fn margin(lead: Int) -> Text {
+  if lead == 0 { "a tie" } else { "{winner(lead)} by {lead.abs()}" }
+}
+
+// Who was called, and when.
+fn call_by(sacks: [Sack], district: Size?, now: Int) -> (Text, Text)? {
+  for moment in 0..=now {
+    if recount(sacks, district, moment).sure_result() is some(name) { return (name, times[moment]) }
+  }
+
+  none
+}
+
+fn expect_scoreboard(tab: BrowserTab, sacks: [Sack], district: Size?, now: Int) {
+  Count { ann, cyd, left } = recount(sacks, district, now)
+  expect tallies(tab) == "{ann} | {cyd} | {left}"
+  expect text_of(tab, ".possible")
+    == if left == 0 {
+      "Final result: {margin(ann - cyd)}"
+    } else {
+      "Still possible: from {margin(ann - cyd - left)} to {margin(ann - cyd + left)}"
+    }
+
+  expect text_of(tab, ".headline, .scoreboard .certain") == match call_by(sacks, district, now) {
+    some(("Tied", time)) => "It's a tie | Certain at {time}"
+    some((name, time)) => "{name} wins | Certain at {time}"
+    none if ann + cyd == 0 => "Nothing counted yet"
+    none if ann == cyd => "Level, for now"
+    none => "{winner(ann - cyd)} leads, for now"
+  }
+}
+
+fn expect_desk_and_label(tab: BrowserTab, sacks: [Sack], district: Size, now: Int) {
+  Count { ann, cyd, left } = recount(sacks, district, now)
+  (name, made) = (districts[district], call_by(sacks, district, now))
+  said = made.map(((who, time)) => "{who}, at {time}") else "Too early to call"
+  row = "tbody tr:nth-child({district + 1})"
+  expect text_of(tab, "{row} td")
+    == "{name} | {ann} | {cyd} | {(ann - cyd).abs()} | {left} | {said}"
+  for (candidate, color) in [("Ann", "amber"), ("Cyd", "cyan")] {
+    has_won = said.starts_with(candidate)
+    expect tab.texts(css(".label.{color}")).has(name) == has_won
+    expect (tab.count(css("{row} .call.{color}")) == 1) == has_won
+  }
+}
+
+// The link lists the batches backward, with ids that the form would never give.
+fn open_night(sacks: [Sack]) -> BrowserTab {
+  batches = List.filled_by(sacks.size, at => {
+    (district, amber, cyan) = sacks[at]
+    Batch { id: (at * 3 % 7 - 2) * 1_000_000_000_000, district, kind: :town, amber, cyan }
+  })
+
+  election = Election {
+    ..small_election(),
+    districts: ["North", "South", "Moor"],
+    batches: batches.reversed(),
+  }
+
+  handout = Handout { election, order: batches.map(batch => batch.id), is_sealed: false }
+  tab = open_tab("/#{handout.code()}")
+  tab.set_frame_rate(5)
+  tab
+}
+
+// A lead just equals what's left and ends in a tie, and Moor has no ballots at all.
+const dead_heat: List<Sack> = [(0, 4, 0), (1, 1, 1), (0, 0, 2), (1, 0, 2)]
+
+// Cyd takes two districts, and Ann the most ballots, after the lead has changed three times.
+const split_decision: List<Sack> = [
+  (1, 0, 2), (0, 3, 0), (2, 1, 3), (0, 9, 1), (1, 1, 0), (2, 1, 1),
+]
+
+// The first batch decides it, and a district is tied before the night is over.
+const rout: List<Sack> = [(2, 0, 20), (0, 2, 1), (0, 1, 2), (1, 3, 0), (2, 5, 0)]
+
+test "every moment of every race agrees with a plain recount" {
+  set_time_limit(5m)
+  sacks = each(dead_heat, split_decision, rout)
+  tab = open_night(sacks)
+  expect film(tab) == sacks.map(sack => "{sack.1}").join(" ")
+  for now in 0..=sacks.size {
+    if now > 0 { tab.click("Next batch") }
+    expect_scoreboard(tab, sacks, none, now)
+    for district, name in districts {
+      tab.click(css(".label", text: name))
+      expect_scoreboard(tab, sacks, district, now)
+      expect_desk_and_label(tab, sacks, (district + 1) % 3, now)
+    }
+
+    tab.click("Watch all districts")
+  }
+}
+
+test "a print tells the whole election's story, whatever is being watched when it's hung" {
+  set_time_limit(2m)
+  (sacks, story) = each(
+    (dead_heat, "Certain at 9:00 pm | 4 | 0 | 0 | 5 | 5"),
+    (split_decision, "Certain at 9:00 pm | 8 | 2 | 3 | 15 | 7"),
+    (rout, "Certain at 8:15 pm | 0 | 20 | 0 | 11 | 23"),
+  )
+  tab = open_night(sacks)
+  tab.click(css(".label", text: "North"))
+  tab.click("Hang on the line")
+  tab.click("Reverse")
+  expect text_of(tab, ".print .certain, .print dd") == story
+}
