@@ -72,6 +72,7 @@ pub fn Race.includes(self, batch: Batch) -> Bool {
   }
 }
 
+// So an order, which is a list of ids, can tell any two batches apart.
 pub proof fn batch_ids_are_distinct(election: Election) {
   claim election.batches.all_distinct(batch => batch.id)
 }

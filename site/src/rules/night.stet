@@ -134,8 +134,6 @@ pub proof fn the_final_margin_is_always_possible(night: Night, race: Race, momen
   spec end = night.totals(race)
   claim now.amber - (now.cyan + now.uncounted) <= end.amber - end.cyan
   claim end.amber - end.cyan <= (now.amber + now.uncounted) - now.cyan
-
-  counting_only_moves_ballots(night, race, moment, night.end())
 }
 
 // Whether two nights have counted the same batches by this moment, and those that are still to come

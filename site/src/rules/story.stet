@@ -136,6 +136,8 @@ pub fn lead_changes(night: Night) -> Int {
   var changes = 0, last_leader: Side? = none
   for at, count in timeline(night, :overall) {
     invariant last_leader == last_ahead(line[..at])
+
+    // Each overtaking so far has been counted once.
     invariant changes == range_list(0, at).count(moment => is_overtaking(line, moment))
 
     leader = count.leader() else continue

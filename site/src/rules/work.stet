@@ -1,5 +1,5 @@
 import json { Json }
-import ./election { Election, batch_ids_are_distinct }
+import ./election { Election }
 import ./night { Night, its_ids_bring_a_night_back, may_precede }
 
 pub const max_prints = 12
@@ -59,7 +59,6 @@ fn carry_over(night: Night, revised: Election) -> List<Int> {
   claim is_permutation(result, revised.batches.map(batch => batch.id))
 
   carried = Night(revised.batches, night.ids())
-  proof batch_ids_are_distinct(revised)
   proof its_ids_bring_a_night_back(carried)
   carried.ids()
 }
@@ -95,7 +94,6 @@ pub fn Work.hang(edit self, title: Str) {
 
   if @obstacle() is not none { return }
 
-  proof batch_ids_are_distinct(@election)
   proof its_ids_bring_a_night_back(@night(@order))
   var id: u32 = 1
   while @prints.any(print => print.id == id) { id += 1 }
