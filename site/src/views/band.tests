@@ -37,3 +37,25 @@ test "a district on the map has its own returns and band" {
   tab.click("Watch all districts")
   expect tallies(tab) == "30 | 170 | 300"
 }
+
+// The band that's ahead of the count is too faint to have a hue.
+fn tints(tab: BrowserTab, canvas: Str, across: F64, percents: [F64]) -> Text {
+  colors = percents.map(percent => color_in(tab, canvas, across, 1.0 - percent / 100.0))
+  colors.map(color => if color.g < 225 { "band" } else { "paper" }).join(" ")
+}
+
+test "the scoreboard paints the band of the race that's watched, and a print the whole election's" {
+  set_time_limit(2m)
+  tab = open_small()
+  tab.click("Hang on the line")
+  expect tints(tab, chart, 0.9, [69.0, 63.0, 9.0, 3.0]) == "paper band band paper"
+
+  // In South, Ann can end with 5% to 45%.
+  tab.click(css(".label", text: "South"))
+  for across in [0.3, 0.65] {
+    expect tints(tab, chart, across, [48.0, 42.0, 6.5, 2.0]) == "paper band band paper"
+  }
+
+  expect tints(tab, ".print .band canvas", 0.395, [69.0, 63.0, 9.0, 3.0]) == "paper band band paper"
+  expect tints(tab, ".print .band canvas", 0.6, [61.0, 55.0, 41.0, 35.0]) == "paper band band paper"
+}
