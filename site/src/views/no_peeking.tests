@@ -8,7 +8,7 @@ import ../rules/invent { invent }
 import ../rules/night { Night }
 import ../rules/recipes { Recipe }
 import ../rules/work { Print, Work }
-import ./visit { open_with }
+import ./visit { film, open_small, open_with, tallies }
 
 with test_tabs
 
@@ -113,4 +113,29 @@ test "a larger sealed night gives nothing away about the batch that's due next" 
   election = invent(u16(seed))
   work = Work { election, order: recipe.order(election.batches) }
   expect_no_spoilers(work, moment, [work.night(work.order).order[moment].district])
+}
+
+test "reversing a sealed night doesn't show the batches that were due last" {
+  set_time_limit(2m)
+  tab = open_small()
+  tab.click("No peeking")
+  tab.click("Reverse")
+  expect tallies(tab) == "0 | 0 | 500" and tab.count(css(".split.sealed")) == 5
+  tab.click("Undo")
+  expect tallies(tab) == "30 | 170 | 300"
+}
+
+test "moving a batch takes a sealed count back only as far as it must" {
+  set_time_limit(2m)
+  (frame, votes) = each(
+    (1, "20 10"),  // Both of these are counted.
+    (2, "10"),     // A sealed batch comes second.
+    (3, "10 20"),  // Both of these are sealed.
+  )
+  tab = open_small()
+  tab.click("No peeking")
+  tab.press_in(css(".film li:nth-child({frame}) button"), "space")
+  tab.press("right")
+  tab.press("space")
+  expect film(tab) == votes
 }
