@@ -1,5 +1,6 @@
 // How far the night in the tray has got, and which race is being watched.
 import storage
+import ../rules/bookmark { Bookmark }
 import ../rules/election { Race }
 import ./darkroom
 
@@ -9,31 +10,22 @@ live seal = storage.slot("sealed", false)
 
 // The page opens partway through a night, so that there's already something in the tray. But that
 // would spoil a sealed one.
-var position: Size = if @seal.value { 0 } else { darkroom.night.end() / 2 }
-
-// The election that was in the tray when the position was set.
-var counted_election = darkroom.election
+var bookmark = bookmark_at(if @seal.value { 0 } else { darkroom.night.end() / 2 })
 
 pub var is_playing = false
 
-// Undo or another tab may have swapped the election since then. The new one may have fewer batches,
-// and if it's sealed, none of them may be shown yet.
-pub live moment: Size = if @is_sealed and @counted_election != darkroom.election {
-  0
-} else {
-  min(@position, darkroom.night.end())
-}
-
+pub live moment = @bookmark.moment_in(darkroom.election, darkroom.night, @is_sealed)
 pub live is_over = @moment == darkroom.night.end()
 
 // While the uncounted batches are sealed, the page shows only what the caller knows.
 pub live is_sealed = @seal.value
 pub live has_secrets = @is_sealed and not @is_over
 
-fn set_position(wanted: Int) {
-  @position = wanted.clamp(0, darkroom.night.end())
-  @counted_election = darkroom.election
+fn bookmark_at(wanted: Int) -> Bookmark {
+  Bookmark(darkroom.election, darkroom.night, wanted.clamp(0, darkroom.night.end()))
 }
+
+fn set_position(wanted: Int) { @bookmark = bookmark_at(wanted) }
 
 pub fn set_sealed(wanted: Bool) {
   // The switch leaves the count where it is, even if the election has been swapped.
