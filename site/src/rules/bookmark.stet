@@ -27,6 +27,8 @@ pub fn Bookmark.moment_in(self, election: Election, night: Night, is_sealed: Boo
     election != @election or not @counted.has(night.order[result])
   }
 
-  if is_sealed and election != @election { return 0 }
-  min(@counted.size, night.end())
+  moment = min(@counted.size, night.end())
+  if not is_sealed { return moment }
+  if election != @election { return 0 }
+  night.order[..moment].find_where(batch => not @counted.has(batch)) else moment
 }
