@@ -1,4 +1,8 @@
+import json
 import test_tabs { BrowserTab, css, open_tab, wait }
+import ../rules/fixtures { small_election }
+import ../rules/invent { invent }
+import ../rules/work { Work }
 import ../views/visit { film, open_small, tallies, text_of }
 
 with test_tabs
@@ -53,4 +57,22 @@ test "a sealed link isn't spoiled by a tab that was already open" {
   expect text_of(old_tab, ".race, .headline") == "Twoshire | Nothing counted yet"
   old_tab.click("Next batch")
   expect tallies(old_tab) == "10 | 110 | 380"
+}
+
+test "a sealed link isn't spoiled by a tab that slept while it was opened" {
+  set_time_limit(2m)
+  tab = open_tab("/")
+  tab.store(:local, "darkroom", json.encode(Work { election: small_election() }), is_heard: false)
+  tab.store(:local, "sealed", "true", is_heard: false)
+  tab.click("Reverse")
+  expect text_of(tab, ".race, .headline") == "Twoshire | Nothing counted yet"
+}
+
+test "a link asks before it replaces work that was saved while the tab slept" {
+  set_time_limit(2m)
+  tab = open_tab("/")
+  handout = Handout { election: small_election(), order: [], is_sealed: false }
+  tab.store(:local, "darkroom", json.encode(Work { election: invent(1) }), is_heard: false)
+  tab.visit("/#{handout.code()}")
+  expect tab.is_visible("Keep mine") and text_of(tab, ".race") == invent(1).place
 }
