@@ -12,6 +12,7 @@ pub var history = undo.History<Work>.new(max_steps: 200)
 
 // Once another tab has saved, an undo here would erase what it did.
 live saved = storage.slot("darkroom", first_work(), on.outside_change: @history.clear())
+live seal = storage.slot("sealed", false)
 
 pub live election = @saved.value.election
 pub live night = @saved.value.night(@saved.value.order)
@@ -21,9 +22,26 @@ pub live prints = @saved.value.prints
 pub live obstacle = @saved.value.obstacle()
 pub live atlas = Atlas(@election)
 
-// A tab that the browser has frozen doesn't hear what other tabs save, and mustn't write over it.
-fn latest_work() -> Work {
+// While the uncounted batches are sealed, the page shows only what the caller knows.
+pub live is_sealed = @seal.value
+
+pub fn set_sealed(wanted: Bool) { @seal.set(wanted) }
+
+// A tab that the browser has frozen doesn't hear what other tabs save.
+pub fn catch_up() {
+  @seal.read_again()
   @saved.read_again()
+}
+
+task catch_up_on_waking {
+  loop {
+    await Window.wait_for(["visibilitychange", "pageshow"])
+    catch_up()
+  }
+}
+
+fn latest_work() -> Work {
+  catch_up()
   @saved.value
 }
 

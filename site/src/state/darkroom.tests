@@ -6,14 +6,14 @@ import ../rules/invent { invent }
 with test_tabs
 
 // What a tab shows on coming back, after another has saved this.
-fn screen_after(work: Work, is_sealed: Bool, is_heard: Bool) -> Text {
+fn screen_after(work: Work, has_seal: Bool, is_heard: Bool) -> Text {
   tab = open_blank_tab(browser: if is_heard { "awake" } else { "asleep" })
   tab.store(:local, "darkroom", json.encode(Work { election: small_election() }))
   tab.visit("/")
   before = tab.screen()
   tab.hide()
   tab.store(:local, "darkroom", json.encode(work), is_heard: is_heard)
-  tab.store(:local, "sealed", json.encode(is_sealed), is_heard: is_heard)
+  tab.store(:local, "sealed", json.encode(has_seal), is_heard: is_heard)
   tab.show()
   expect tab.screen() != before
   tab.screen()
@@ -21,7 +21,7 @@ fn screen_after(work: Work, is_sealed: Bool, is_heard: Bool) -> Text {
 
 test "a tab that slept comes back showing the same as one that didn't" {
   set_time_limit(2m)
-  (work, is_sealed) = each(
+  (work, has_seal) = each(
     (Work { election: small_election() }, true),
     (Work { election: small_election(), order: [5, 4] }, false),
     (
@@ -30,5 +30,5 @@ test "a tab that slept comes back showing the same as one that didn't" {
     ),
     (Work { election: invent(1) }, true),
   )
-  expect screen_after(work, is_sealed, false) == screen_after(work, is_sealed, true)
+  expect screen_after(work, has_seal, false) == screen_after(work, has_seal, true)
 }

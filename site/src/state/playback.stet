@@ -1,25 +1,19 @@
 // How far the night in the tray has got, and which race is being watched.
-import storage
 import ../rules/bookmark { Bookmark }
 import ../rules/election { Race }
 import ./darkroom
 
 const time_per_batch = 900ms
 
-live seal = storage.slot("sealed", false)
-
 // The page opens partway through a night, so that there's already something in the tray. But that
 // would spoil a sealed one.
-var bookmark = bookmark_at(if @seal.value { 0 } else { darkroom.night.end() / 2 })
+var bookmark = bookmark_at(if darkroom.is_sealed { 0 } else { darkroom.night.end() / 2 })
 
 pub var is_playing = false
 
-pub live moment = @bookmark.moment_in(darkroom.election, darkroom.night, @is_sealed)
+pub live moment = @bookmark.moment_in(darkroom.election, darkroom.night, darkroom.is_sealed)
 pub live is_over = @moment == darkroom.night.end()
-
-// While the uncounted batches are sealed, the page shows only what the caller knows.
-pub live is_sealed = @seal.value
-pub live has_secrets = @is_sealed and not @is_over
+pub live has_secrets = darkroom.is_sealed and not @is_over
 
 fn bookmark_at(wanted: Int) -> Bookmark {
   Bookmark(darkroom.election, darkroom.night, wanted.clamp(0, darkroom.night.end()))
@@ -30,7 +24,7 @@ fn set_position(wanted: Int) { @bookmark = bookmark_at(wanted) }
 pub fn set_sealed(wanted: Bool) {
   // The switch leaves the count where it is, even if the election has been swapped.
   set_position(@moment)
-  @seal.set(wanted)
+  darkroom.set_sealed(wanted)
 }
 
 var chosen_district: Size? = none

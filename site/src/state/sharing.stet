@@ -13,7 +13,7 @@ pub action copy_link() {
   handout = Handout {
     election: darkroom.election,
     order: darkroom.night.ids(),
-    is_sealed: playback.is_sealed,
+    is_sealed: darkroom.is_sealed,
   }
 
   if await Clipboard.write("{window.origin}{page_path()}#{handout.code()}") {
@@ -41,6 +41,7 @@ task follow_link {
 
 // Another night of the same election leaves the line alone, so a teacher can collect a class's.
 fn open(handout: Handout) {
+  darkroom.catch_up()
   if handout.election == darkroom.election {
     darkroom.reorder(handout.order)
   } else {

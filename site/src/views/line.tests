@@ -96,4 +96,9 @@ test "work goes on in the tab when the browser has no room to save it" {
   expect film(tab) == "10 70 160 20 10" and tab.count(css(".in-tray")) == 1
   tab.click("Undo")
   expect film(tab) == "10 70 160 20 10" and tab.count(css(".print")) == 0
+
+  tab.click("No peeking")
+  tab.hide()
+  tab.show()
+  expect film(tab) == "10 70" and tab.is_enabled("Redo")
 }

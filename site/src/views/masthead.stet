@@ -17,7 +17,7 @@ pub view Masthead() {
         <input
           type="checkbox"
           role="switch"
-          checked={playback.is_sealed}
+          checked={darkroom.is_sealed}
           on.change={playback.set_sealed(checked)}
         />
         "No peeking"

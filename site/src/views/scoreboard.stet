@@ -12,7 +12,7 @@ pub view Scoreboard() {
     timeline: story.timeline(darkroom.night, playback.race),
     moment: playback.moment,
     certain_at: story.called_by(darkroom.night, playback.race, playback.moment),
-    shows_future: not playback.is_sealed,
+    shows_future: not darkroom.is_sealed,
   }
 
   <section class="scoreboard" aria-label="Returns">
@@ -43,7 +43,7 @@ pub view Scoreboard() {
         <p class="possible">{words.possible(darkroom.election, @returns)}</p>
         <p class="share">
           "How the counted ballots are split"
-          if not playback.is_sealed and not playback.is_over { " (dotted: still to come)" }
+          if not darkroom.is_sealed and not playback.is_over { " (dotted: still to come)" }
         </p>
       </figcaption>
     </figure>

@@ -67,7 +67,7 @@ view Frame(batch: Batch) {
     <span class="due">{words.clock(position + 1)}</span>
     <strong>{district_name(batch)}</strong>
     <span class="kind"><KindIcon kind={batch.kind}/>{batch.kind.label}</span>
-    if playback.is_sealed and position >= playback.moment {
+    if darkroom.is_sealed and position >= playback.moment {
       <span class="split sealed"></span>
       <span class="votes">"{batch.size().with_commas()} sealed"</span>
     } else {
