@@ -1,4 +1,4 @@
-import test_tabs { BrowserTab, css, role }
+import test_tabs { BrowserTab, css, open_tab, role, wait }
 import ./visit { film, open_small, tallies, text_of }
 
 with test_tabs
@@ -105,4 +105,19 @@ test "Redo doesn't show how sealed ballots end" {
   tab.click("Undo")
   tab.click("No peeking")
   expect tallies(tab) == "10 | 110 | 380"
+}
+
+test "a form that was left open doesn't erase ballots that were cast in another tab" {
+  set_time_limit(2m)
+  tab = open_small()
+  open_editor(tab)
+  tab.type("Place", "Room 9")
+  other = open_tab("/")
+  open_editor(other)
+  fill_batch(other, "District 1 batch 1", "999", "1")
+  other.click("Cast these ballots")
+  wait(100ms)
+  tab.click("Cast these ballots")
+  wait(100ms)
+  expect film(other) == "10 20 999 70 10"
 }
