@@ -1,4 +1,9 @@
+import json
 import test_tabs { BrowserTab, css, open_tab, role, wait }
+import ../rules/election { Election }
+import ../rules/fixtures { small_election }
+import ../rules/handout { Handout }
+import ../rules/work { Print, Work }
 import ./visit { film, open_small, tallies, text_of }
 
 with test_tabs
@@ -120,4 +125,43 @@ test "a form that was left open doesn't erase ballots that were cast in another 
   tab.click("Cast these ballots")
   wait(100ms)
   expect film(other) == "10 20 999 70 10"
+}
+
+type Arrival = from_another_tab | while_asleep | by_link
+
+test "the form asks before it replaces any election but the one that it was opened on" {
+  set_time_limit(2m)
+  tab = open_small()
+  open_editor(tab)
+  if each(false, true) { tab.click("The sample") }
+  tab.type("Place", "Mine")
+  election = Election { ..small_election(), place: "Theirs" }
+  saved = json.encode(Work { election })
+  match each(Arrival.from_another_tab, Arrival.while_asleep, Arrival.by_link) {
+    :from_another_tab => tab.store(:local, "darkroom", saved)
+    :while_asleep => tab.store(:local, "darkroom", saved, is_heard: false)
+    :by_link => {
+      tab.visit("/#{Handout { election, order: [], is_sealed: false }.code()}")
+      tab.click("Open it")
+    }
+  }
+
+  tab.click("Cast these ballots")
+  tab.click("Keep editing")
+  expect text_of(tab, ".race") == "Theirs" and tab.value("Place") == "Mine"
+  tab.click("Cast these ballots")
+  tab.click("Replace it")
+  expect text_of(tab, ".race") == "Mine" and not tab.is_visible("Cast these ballots")
+}
+
+test "the form keeps an order and a print that were saved while it was open" {
+  set_time_limit(2m)
+  tab = open_small()
+  open_editor(tab)
+  fill_batch(tab, "District 1 batch 1", "999", "1")
+  print = Print { id: 1, title: "Theirs", order: [] }
+  theirs = Work { election: small_election(), order: [3], prints: [print] }
+  tab.store(:local, "darkroom", json.encode(theirs))
+  tab.click("Cast these ballots")
+  expect film(tab) == "999 10 20 70 10" and text_of(tab, ".final dd") == "1,109 | 191"
 }
