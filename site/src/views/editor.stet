@@ -11,6 +11,7 @@ import ../state/playback
 
 // The teacher's form. Nothing in the darkroom changes until it's saved.
 pub view Editor(on.close) {
+  var opened_on = darkroom.election
   var draft = Draft(darkroom.election)
   var untouched = Draft(darkroom.election)
   var is_new = false
@@ -31,12 +32,26 @@ pub view Editor(on.close) {
     @has_tried_saving = false
   }
 
-  fn save() {
+  fn may_replace() -> Bool {
+    darkroom.catch_up()
+    if darkroom.election == @opened_on { return true }
+    await dialog.confirm(
+      "Replace the election of {darkroom.election.place}?",
+      detail: "It was saved while this form was open, so the form doesn't have its changes.",
+      accept: "Replace it",
+      decline: "Keep editing",
+    )
+  }
+
+  action save() {
+    skip if running
+
     @has_tried_saving = true
     election = @draft.finish() catch _ { return }
+    if not await may_replace() { return }
     if @is_new { darkroom.start_afresh(election, []) } else { darkroom.revise(election) }
     playback.rewind()
-    on.close()
+    await on.close()
   }
 
   action cancel() {
