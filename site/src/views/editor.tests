@@ -165,3 +165,20 @@ test "the form keeps an order and a print that were saved while it was open" {
   tab.click("Cast these ballots")
   expect film(tab) == "999 10 20 70 10" and text_of(tab, ".final dd") == "1,109 | 191"
 }
+
+test "the browser asks before a reload only while the form has something to lose" {
+  set_time_limit(2m)
+  tab = open_small()
+  open_editor(tab)
+  tab.reload()
+  open_editor(tab)
+  tab.type("Place", "Room 9")
+  tab.click("Cast these ballots")
+  tab.reload()
+  expect tab.browser_messages().is_empty()
+
+  open_editor(tab)
+  fill_batch(tab, "District 1 batch 1", "999", "1")
+  tab.reload()
+  expect tab.browser_messages() == ["Leave site?"]
+}
