@@ -1,4 +1,5 @@
 import icons { Icon }
+import router
 import widgets/dialog
 import ../rules/caller { Side }
 import ../rules/draft { Draft, DraftBatch, DraftDistrict, blank }
@@ -16,9 +17,16 @@ pub view Editor(on.close) {
   var untouched = Draft(darkroom.election)
   var is_new = false
   var has_tried_saving = false
+  live has_changes = @draft != @untouched
+
+  task guard_changes {
+    run while @has_changes
+
+    await router.ask_before_leaving("Discard your changes?")
+  }
 
   fn may_discard() -> Bool {
-    if @draft == @untouched { return true }
+    if not @has_changes { return true }
     await dialog.confirm("Discard your changes?", accept: "Discard", decline: "Keep editing")
   }
 
