@@ -102,3 +102,12 @@ test "work goes on in the tab when the browser has no room to save it" {
   tab.show()
   expect film(tab) == "10 70" and tab.is_enabled("Redo")
 }
+
+test "a title is kept even if its field still has the focus" {
+  set_time_limit(2m)
+  tab = open_small()
+  tab.click("Hang on the line")
+  tab.type("Title of Comeback", "Ours")
+  tab.reload()
+  expect tab.value(css(".print input")) == "Ours"
+}
