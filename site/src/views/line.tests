@@ -1,5 +1,5 @@
 import json
-import test_tabs { BrowserTab, css }
+import test_tabs { BrowserTab, css, open_tab }
 import ../rules/fixtures { small_election }
 import ../rules/work { Work, max_prints }
 import ./visit { color_in, film, hue, open_small, open_with, text_of }
@@ -103,11 +103,45 @@ test "work goes on in the tab when the browser has no room to save it" {
   expect film(tab) == "10 70" and tab.is_enabled("Redo")
 }
 
+type Interruption = reload | close | seal
+
 test "a title is kept even if its field still has the focus" {
   set_time_limit(2m)
   tab = open_small()
   tab.click("Hang on the line")
   tab.type("Title of Comeback", "Ours")
-  tab.reload()
-  expect tab.value(css(".print input")) == "Ours"
+  match each(Interruption.close, Interruption.seal, Interruption.reload) {
+    :close => tab.close()
+    :reload => tab.reload()
+    // Another tab's No peeking puts the line away.
+    :seal => for switch in ["true", "false"] { tab.store(:local, "sealed", switch) }
+  }
+
+  expect open_tab("/").value(css(".print input")) == "Ours"
+}
+
+test "a title is saved at every key, and Undo takes back one visit to it" {
+  set_time_limit(2m)
+  tab = open_small()
+  tab.click("Hang on the line")
+  field = css(".print input")
+  for keys in [["backspace", "k", "s"], ["space", "2", "!"]] {
+    tab.press_in(field, "end")
+    for key in keys {
+      tab.press(key)
+      saved = json.decode<Work>(tab.stored(:local, "darkroom") else "")
+      expect saved.prints[0].title == tab.value(field)
+    }
+
+    tab.press("tab")
+  }
+
+  for title in ["Comebacks 2!", "Comebacks", "Comeback"] {
+    expect tab.value(field) == title
+    tab.click("Undo")
+  }
+
+  expect tab.count(css(".print")) == 0
+  for _ in 0..3 { tab.click("Redo") }
+  expect tab.value(field) == "Comebacks 2!"
 }
