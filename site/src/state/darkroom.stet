@@ -84,6 +84,15 @@ pub fn hang() {
   change(work => work.hang(title))
 }
 
-pub fn rename(id: u32, title: Str) { change(work => work.rename(id, title)) }
+// A title is saved at every key, but only the first makes a step for Undo.
+pub fn rename(id: u32, title: Str, is_first_key: Bool) {
+  if is_first_key {
+    change(work => work.rename(id, title))
+  } else {
+    var work = latest_work()
+    work.rename(id, title)
+    @saved.set(work)
+  }
+}
 
 pub fn take_down(id: u32) { change(work => work.take_down(id)) }

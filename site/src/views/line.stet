@@ -61,13 +61,7 @@ view HungPrint(print: Print) {
 
   <article class="print" class.in-tray={darkroom.is_in_tray(print)}>
     <Snapshot night={@night} moment={@night.end() / 2}/>
-    <input
-      aria-label="Title of {print.title}"
-      placeholder="Untitled"
-      maxlength="30"
-      value={print.title}
-      on.change={darkroom.rename(print.id, value)}
-    />
+    <Title print={print}/>
     <Band chart={@chart}/>
     <dl>
       <div class="leads">
@@ -99,6 +93,24 @@ view HungPrint(print: Print) {
       </button>
     </footer>
   </article>
+}
+
+view Title(print: Print) {
+  var is_first_key = true
+
+  fn write(title: Str) {
+    darkroom.rename(print.id, title, @is_first_key)
+    @is_first_key = false
+  }
+
+  <input
+    aria-label="Title of {print.title}"
+    placeholder="Untitled"
+    maxlength="30"
+    value={print.title}
+    on.input={write(value)}
+    on.blur={@is_first_key = true}
+  />
 }
 
 view Figure(side: Side, number: Int) {
