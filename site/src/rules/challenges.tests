@@ -28,3 +28,13 @@ test "a tie is certain sooner if an empty batch is counted last" {
   night = Night(batches_from(sketches), [])
   expect Stunt.early_night.score(Night(solve(:early_night, night), [])) == 2
 }
+
+test "a seesaw is offered even if the two closest batches cancel out" {
+  batches: List<Batch> = [
+    Batch { id: 1, district: 0, kind: :town, amber: 60, cyan: 40 },
+    Batch { id: 2, district: 0, kind: :country, amber: 40, cyan: 60 },
+    Batch { id: 3, district: 1, kind: :mail, amber: 70, cyan: 30 },
+  ]
+  offered = challenges_for(Election { ..small_election(), batches })
+  expect offered.first_where(challenge => challenge.stunt == :seesaw)?.goal == 1
+}
