@@ -38,3 +38,23 @@ test "a seesaw is offered even if the two closest batches cancel out" {
   offered = challenges_for(Election { ..small_election(), batches })
   expect offered.first_where(challenge => challenge.stunt == :seesaw)?.goal == 1
 }
+
+fn every_order(ids: [Int]) -> List<List<Int>> {
+  if ids.is_empty() { return [[]] }
+  ids.flat_map(last => every_order(ids.filter(id => id != last)).map(rest => rest + [last]))
+}
+
+test "a trick shot is offered just when some order can do it" (sketches: List<Sketch>) {
+  var batches = batches_from(sketches).filter(batch => batch.size() > 0)
+  batches.truncate(5)
+  if batches.is_empty() { return }
+
+  election = Election { ..small_election(), districts: ["A", "B", "C", "D", "E"], batches }
+  nights = every_order(batches.map(batch => batch.id)).map(ids => Night(batches, ids))
+  possible = Stunt.all.filter(stunt => match stunt {
+    :early_night | :cliffhanger => nights.any(night => stunt.score(night) != stunt.score(nights[0]))
+    else => nights.any(night => stunt.score(night) > 0)
+  })
+
+  expect challenges_for(election).map(challenge => challenge.stunt) == possible
+}
