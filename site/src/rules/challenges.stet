@@ -73,7 +73,10 @@ fn solve(stunt: Stunt, night: Night) -> List<Batch> {
   match stunt {
     :landslide => night.cast.sorted_by(batch => -batch.lead(side))
     :comeback => night.cast.sorted_by(batch => batch.lead(side))
-    :seesaw => seesaw(night.cast)
+    :seesaw => {
+      (one, other) = (seesaw(night.cast, side), seesaw(night.cast, side.rival()))
+      if stunt.score(Night(one, [])) >= stunt.score(Night(other, [])) { one } else { other }
+    }
     // The winner is certain on passing half of all the ballots, and a tie at the last ballot.
     :early_night => night.cast.sorted_by(batch => (-batch.votes(side), -batch.size()))
     :cliffhanger => night.cast.sorted_by(batch => (batch.votes(side), batch.size()))
@@ -82,15 +85,16 @@ fn solve(stunt: Stunt, night: Night) -> List<Batch> {
 
 // Keeps the race as close as it can, and overturns the lead whenever a batch allows. That's good
 // but not always best, so a student may beat it.
-fn seesaw(batches: [Batch]) -> List<Batch> {
-  var waiting: List<Batch> = copy batches, order = List<Batch>(), lead = 0
+fn seesaw(batches: [Batch], first_to_lead: Side) -> List<Batch> {
+  var waiting: List<Batch> = copy batches, order = List<Batch>(), chaser = first_to_lead
   loop {
+    lead = order.sum(batch => batch.lead(chaser))
     next = copy (waiting.min_by(batch => {
-      after = lead + batch.lead(:amber)
-      (after * lead >= 0, after.abs())
+      after = lead + batch.lead(chaser)
+      (after <= 0, after.abs())
     }) else return order)
 
-    lead += next.lead(:amber)
+    if lead + next.lead(chaser) > 0 { chaser = chaser.rival() }
     waiting.retain(batch => batch.id != next.id)
     order.push(next)
   }
