@@ -53,3 +53,15 @@ test "a new batch never takes the id of one that was just removed" {
 }
 
 expect Draft(sample).finish() == sample
+
+test "two names are refused if they differ only in case, spaces or how an accent was typed" {
+  (name, twin) =
+    each(("East End", "East  End"), ("Zo\u{eb}", "Zoe\u{308}"), ("\u{c9}va B", "\u{e9}va\u{a0}b"))
+  var draft = Draft(small_election())
+  expect Draft { ..draft, amber_name: name, cyan_name: twin }.advice()
+    == "The candidates need different names."
+
+  draft.districts[0].name = twin
+  draft.districts[1].name = name
+  expect draft.advice() == "Two districts are named {name}."
+}
