@@ -181,4 +181,7 @@ fn name_for(what: Str, typed: Str) -> Name {
     else fail Unfinished { advice: "{what} needs a name, of up to {max_name_length} letters." }
 }
 
-fn are_alike(name: Str, other: Str) -> Bool { unicode.lower(name) == unicode.lower(other) }
+fn are_alike(name: Str, other: Str) -> Bool { as_read(name) == as_read(other) }
+
+// A page shows a run of spaces as one.
+fn as_read(name: Str) -> Text { unicode.name_key(unicode.words(name).join(" ")) }
