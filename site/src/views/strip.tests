@@ -1,5 +1,8 @@
 import test_tabs { css, open_tab, role, wait }
-import ./visit { film, open_small, tallies, text_of }
+import ../rules/election { Election }
+import ../rules/fixtures { small_election }
+import ../rules/work { Work }
+import ./visit { film, open_small, open_with, tallies, text_of }
 
 with test_tabs
 
@@ -71,4 +74,14 @@ test "undo can't erase what another tab did" {
   other.click("Reverse")
   wait(100ms)
   expect film(tab) == film(other) and tab.is_disabled("Undo")
+}
+
+test "the film shows the end of a long district name" {
+  election = Election {
+    ..small_election(),
+    districts: ["Springfield Ward 1", "Springfield Ward 2"],
+  }
+
+  tab = open_with(Work { election })
+  expect not tab.overflows_horizontally(css(".frame strong"))
 }
