@@ -42,6 +42,16 @@ test "the largest election is won by a single ballot, and fits a phone" {
   expect not tab.overflows_horizontally(css("html"))
 }
 
+test "the longest names and numbers aren't cut off, on a phone or a projector" {
+  set_time_limit(2m)
+  tab = open_with(largest_work())
+  for width in [360, 900, 1366] {
+    tab.resize(width, 740)
+    parts = [".frame", ".frame > *", ".label", ".race", ".headline", ".tallies *", ".print dl"]
+    expect parts.filter(part => tab.overflows_horizontally(css(part))).join(", ") == ""
+  }
+}
+
 test "clicking about at random breaks nothing" {
   set_time_limit(5m)
   open_small().run_random_steps(80)
