@@ -17,8 +17,8 @@ header { display: flex; flex-wrap: wrap; align-items: center; gap: 0.5rem 0.8rem
 .headline { font-size: 1.75rem; overflow-wrap: anywhere }
 
 .tallies { display: grid; grid-template-columns: repeat(3, minmax(0, 1fr)); gap: 0.8rem; margin: 0 }
-.tallies div { padding-top: 0.25rem; border-top: 2px solid var(--tone, #6b5550) }
-dt { overflow: hidden; text-overflow: ellipsis; white-space: nowrap }
+.tallies div { display: grid; align-content: space-between; padding-top: 0.25rem; border-top: 2px solid var(--tone, #6b5550) }
+dt { overflow-wrap: anywhere }
 dd { margin: 0; color: var(--tone, inherit); font: 700 clamp(1rem, 1.8vw, 1.4rem) var(--typed) }
 
 .race { flex: 1; font-weight: 600 }

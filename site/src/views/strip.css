@@ -14,11 +14,11 @@
 
 .film > :global(li > button) { position: absolute; top: 11px; right: 3px; width: 1.5rem; height: 1.5rem; min-width: 0; min-height: 0; padding: 3px 3px 9px 9px; color: #94786d }
 
-.frame { display: grid; padding: 0.2rem 0.35rem; border-radius: 3px; background: #2c1613; font-size: 0.75rem; line-height: 1.3 }
+.frame { display: grid; grid-template-rows: auto 1fr; height: 100%; padding: 0.2rem 0.35rem; border-radius: 3px; background: #2c1613; font-size: 0.75rem; line-height: 1.3 }
 .frame.counted { background: var(--paper); color: var(--ink); transition: background 0.6s }
 .frame.latest { box-shadow: 0 0 0 2px #ff5a40, 0 0 14px #ff3b22 }
 
-strong { overflow: hidden; text-overflow: ellipsis; white-space: nowrap }
+strong { overflow-wrap: anywhere }
 .due { font-family: var(--typed); font-size: 0.7rem; opacity: 0.75 }
 .kind { display: flex; align-items: center; gap: 0.3em }
 
