@@ -119,6 +119,14 @@ pub fn Draft.finish(self) -> Election {
     result.batches.sum(batch => batch.cyan) == typed_total(@districts, :cyan)
   }
 
+  // Ballots name their candidate and district only by position, so the names have to stay put.
+  claim if succeeds {
+    result.amber_name == unicode.trim(@amber_name)
+      and result.cyan_name == unicode.trim(@cyan_name)
+      and result.districts.size == @districts.size
+      and every at, row in @districts { result.districts[at] == unicode.trim(row.name) }
+  }
+
   place = name_for("The place", @place)
   amber_name = name_for("The orange candidate", @amber_name)
   cyan_name = name_for("The blue candidate", @cyan_name)
