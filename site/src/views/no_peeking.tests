@@ -139,3 +139,25 @@ test "moving a batch takes a sealed count back only as far as it must" {
   tab.press("space")
   expect film(tab) == votes
 }
+
+test "a batch that's still surfacing gives nothing away about the rest" {
+  set_time_limit(5m)
+  work = Work { election: invent(1) }
+  var films = List<List<List<TestColor>>>()
+  for side in Side.all {
+    tab = open_with(swept_by(side, work, 1))
+    tab.click("No peeking")
+    tab.click("Back to the start")
+    tab.click("Next batch")
+    films.push(List.filled_by(4, _ => {
+      wait(200ms)
+      colors(tab, "#map", grid)
+    }))
+
+    tab.click("No peeking")
+    tab.close()
+  }
+
+  expect films[0] == films[1]
+  expect films[0].first() != films[0].last()
+}
