@@ -39,18 +39,26 @@ task follow_link {
   if Href.on_this_site(page_path()) is some(path) { router.replace(path) }
 }
 
-// Another night of the same election leaves the line alone, so a teacher can collect a class's.
 fn open(handout: Handout) {
   darkroom.catch_up()
+  replaces_work = darkroom.has_saved_work and handout.election != darkroom.election
+  if replaces_work and not await agrees_to_open(handout.election.place) { return }
+
+  put_in_tray(handout)
+  darkroom.set_sealed(handout.is_sealed)
+  playback.rewind()
+}
+
+fn put_in_tray(handout: Handout) {
+  // Other tabs draw each save as it comes, so a seal has to be saved before its election.
+  if handout.is_sealed and not darkroom.is_sealed { panic("a sealed election has no seal yet") }
+
+  // Another night of the same election leaves the line alone, so a teacher can collect a class's.
   if handout.election == darkroom.election {
     darkroom.reorder(handout.order)
   } else {
-    if darkroom.has_saved_work and not await agrees_to_open(handout.election.place) { return }
     darkroom.start_afresh(handout.election, handout.order)
   }
-
-  playback.set_sealed(handout.is_sealed)
-  playback.rewind()
 }
 
 fn agrees_to_open(place: Str) -> Bool {
