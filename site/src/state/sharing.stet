@@ -44,6 +44,7 @@ fn open(handout: Handout) {
   replaces_work = darkroom.has_saved_work and handout.election != darkroom.election
   if replaces_work and not await agrees_to_open(handout.election.place) { return }
 
+  if handout.is_sealed { darkroom.set_sealed(true) }
   put_in_tray(handout)
   darkroom.set_sealed(handout.is_sealed)
   playback.rewind()
