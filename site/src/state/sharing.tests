@@ -1,9 +1,11 @@
 import json
 import test_tabs { BrowserTab, css, open_tab, wait }
+import ../rules/election { Election }
 import ../rules/fixtures { small_election }
 import ../rules/invent { invent }
+import ../rules/sample { sample }
 import ../rules/work { Work }
-import ../views/visit { film, open_small, tallies, text_of }
+import ../views/visit { film, link_to, open_sample, open_small, open_with, tallies, text_of }
 
 with test_tabs
 
@@ -75,4 +77,37 @@ test "a link asks before it replaces work that was saved while the tab slept" {
   tab.store(:local, "darkroom", json.encode(Work { election: invent(1) }), is_heard: false)
   tab.visit("/#{handout.code()}")
   expect tab.is_visible("Keep mine") and text_of(tab, ".race") == invent(1).place
+}
+
+fn sample_reversed() -> List<Int> { sample.batches.map(batch => batch.id).reversed() }
+
+test "a student's unsealed link leaves the teacher's screen sealed" {
+  set_time_limit(2m)
+  tab = open_sample()
+  tab.click("No peeking")
+  tab.visit(link_to(sample, sample_reversed()))
+  for is_reloaded in [false, true] {
+    if is_reloaded { tab.reload() }
+    expect tab.is_checked("No peeking") and text_of(tab, ".clock") == "8:00 pm"
+    expect tallies(tab) == "0 | 0 | 56,064" and tab.count(css(".split.sealed")) == 24
+    expect not tab.is_visible("On the line") and not tab.is_visible("Trick shots")
+  }
+
+  tab.click("Skip to the end")
+  expect tab.is_visible("On the line") and tab.is_visible("Trick shots")
+  expect film(tab).starts_with("1,148 1,195 ")
+}
+
+test "an unsealed link to another election opens sealed, in every tab" {
+  set_time_limit(2m)
+  tab = open_with(Work { election: Election { ..small_election(), place: "Mine" } })
+  other = open_tab("/")
+  tab.click("No peeking")
+  tab.visit(link_to(small_election(), []))
+  tab.click("Open it")
+  wait(100ms)
+  for seen in [tab, other] {
+    expect seen.is_checked("No peeking") and tallies(seen) == "0 | 0 | 500"
+    expect text_of(seen, ".race, .headline") == "Twoshire | Nothing counted yet"
+  }
 }

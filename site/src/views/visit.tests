@@ -1,6 +1,8 @@
 import json
 import test_tabs { BrowserTab, TestColor, css, open_tab }
+import ../rules/election { Election }
 import ../rules/fixtures { small_election }
+import ../rules/handout { Handout }
 import ../rules/work { Work }
 
 pub fn open_with(work: Work) -> BrowserTab {
@@ -13,6 +15,17 @@ pub fn open_with(work: Work) -> BrowserTab {
 
 // Opens the small election, with two of its five batches counted.
 pub fn open_small() -> BrowserTab { open_with(Work { election: small_election() }) }
+
+// A first visit, which opens the sample at 11:00 pm with nothing saved.
+pub fn open_sample() -> BrowserTab {
+  tab = open_tab("/")
+  tab.set_frame_rate(5)
+  tab
+}
+
+pub fn link_to(election: Election, order: [Int], is_sealed: Bool = false) -> Text {
+  "/#{Handout { election, order: copy order, is_sealed }.code()}"
+}
 
 pub fn text_of(tab: BrowserTab, selector: Str) -> Text { tab.texts(css(selector)).join(" | ") }
 pub fn tallies(tab: BrowserTab) -> Text { text_of(tab, ".tallies dd") }
