@@ -10,7 +10,12 @@ import ./views/scoreboard { Scoreboard }
 import ./views/strip { Strip }
 import ./views/transport { Transport }
 import ./views/tray { Tray }
+import ./state/darkroom
 import ./state/playback
+
+// Nothing but its own switch turns No peeking off.
+claim never uses darkroom.lift_seal except [playback.set_sealed]
+claim never uses playback.set_sealed except [Masthead]
 
 view Page() {
   <div id="top" class="room dark">

@@ -25,7 +25,8 @@ pub live atlas = Atlas(@election)
 // While the uncounted batches are sealed, the page shows only what the caller knows.
 pub live is_sealed = @seal.value
 
-pub fn set_sealed(wanted: Bool) { @seal.set(wanted) }
+pub fn put_on_seal() { @seal.set(true) }
+pub fn lift_seal() { @seal.set(false) }
 
 // A tab that the browser has frozen doesn't hear what other tabs save.
 pub fn catch_up() {

@@ -24,7 +24,7 @@ fn set_position(wanted: Int) { @bookmark = bookmark_at(wanted) }
 pub fn set_sealed(wanted: Bool) {
   // The switch leaves the count where it is, even if the election has been swapped.
   set_position(@moment)
-  darkroom.set_sealed(wanted)
+  if wanted { darkroom.put_on_seal() } else { darkroom.lift_seal() }
 }
 
 var chosen_district: Size? = none

@@ -44,9 +44,9 @@ fn open(handout: Handout) {
   replaces_work = darkroom.has_saved_work and handout.election != darkroom.election
   if replaces_work and not await agrees_to_open(handout.election.place) { return }
 
-  if handout.is_sealed { darkroom.set_sealed(true) }
+  if handout.is_sealed { darkroom.put_on_seal() }
   put_in_tray(handout)
-  darkroom.set_sealed(handout.is_sealed)
+  if not handout.is_sealed { darkroom.lift_seal() }
   playback.rewind()
 }
 
