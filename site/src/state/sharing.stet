@@ -46,7 +46,6 @@ fn open(handout: Handout) {
 
   if handout.is_sealed { darkroom.put_on_seal() }
   put_in_tray(handout)
-  if not handout.is_sealed { darkroom.lift_seal() }
   playback.rewind()
 }
 

@@ -111,3 +111,13 @@ test "an unsealed link to another election opens sealed, in every tab" {
     expect text_of(seen, ".race, .headline") == "Twoshire | Nothing counted yet"
   }
 }
+
+test "after a link, No peeking is on if it was on here or in the link" {
+  set_time_limit(2m)
+  (was_sealed, has_seal) = (each(false, true), each(false, true))
+  tab = open_small()
+  if was_sealed { tab.click("No peeking") }
+  tab.visit(link_to(small_election(), [], is_sealed: has_seal))
+  expect tab.is_checked("No peeking") == (was_sealed or has_seal)
+  expect tallies(tab) == "0 | 0 | 500"
+}
