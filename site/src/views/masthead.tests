@@ -1,8 +1,8 @@
-import test_tabs { BrowserTab, TestColor }
+import test_tabs { BrowserTab, TestColor, css, role }
 import ../rules/election { Batch, Election }
 import ../rules/fixtures { small_election }
 import ../rules/work { Print, Work }
-import ./visit { color_in, open_small, open_with, text_of }
+import ./visit { color_in, open_sample, open_small, open_with, tallies, text_of }
 
 with test_tabs
 
@@ -41,4 +41,29 @@ test "the seal outlasts a reload, and lifts as the batches are counted" {
   expect not tab.is_visible("On the line")
   tab.click("Skip to the end")
   expect tab.is_visible("On the line")
+}
+
+const invent_button = role(:button, "Invent an election")
+const question = "Show the sealed ballots?"
+
+test "the teacher's form asks before it shows sealed ballots" {
+  set_time_limit(2m)
+  tab = open_sample()
+  tab.click("No peeking")
+  tab.click(invent_button)
+  expect tab.is_visible(question) and not tab.has_text(css("body"), "30,638")
+  tab.click("Keep them sealed")
+  expect tab.count(css(".editor")) == 0 and tallies(tab) == "9,938 | 15,875 | 30,251"
+
+  tab.click(invent_button)
+  tab.click("Show them")
+  expect text_of(tab, ".totals") == "Every night will end 30,638 to 25,426"
+  expect tab.has_text(css("body"), "30,638")
+  tab.click("Cancel")
+  expect tab.is_checked("No peeking") and text_of(tab, ".clock") == "11:00 pm"
+  expect tab.count(css(".split.sealed")) == 12
+
+  tab.click("Skip to the end")
+  tab.click(invent_button)
+  expect not tab.is_visible(question) and tab.count(css(".editor")) == 1
 }
