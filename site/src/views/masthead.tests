@@ -67,3 +67,35 @@ test "the teacher's form asks before it shows sealed ballots" {
   tab.click(invent_button)
   expect not tab.is_visible(question) and tab.count(css(".editor")) == 1
 }
+
+type Sealing = unsealed | by_switch | in_another_tab | while_asleep
+
+test "the form opens unasked just when no batch is sealed, at any moment and however it was sealed" {
+  set_time_limit(5m)
+  sealing = each(Sealing.by_switch, Sealing.in_another_tab, Sealing.while_asleep, Sealing.unsealed)
+  tab = open_small()
+  for moment in 0..=5 {
+    tab.store(:local, "sealed", "false")
+    tab.type("Time of night", "{moment}")
+    count = tallies(tab)
+    match sealing {
+      :unsealed => {}
+      :by_switch => tab.click("No peeking")
+      :in_another_tab => tab.store(:local, "sealed", "true")
+      :while_asleep => tab.store(:local, "sealed", "true", is_heard: false)
+    }
+
+    tab.click(invent_button)
+    if sealing != :unsealed and moment < 5 {
+      expect tab.is_visible(question) and tab.count(css(".editor")) == 0
+      tab.press("escape")
+      expect not tab.is_visible(question) and tab.count(css(".editor")) == 0
+      tab.click(invent_button)
+      tab.click("Show them")
+    }
+
+    expect text_of(tab, ".totals") == "Every night will end 270 to 230"
+    tab.click("Cancel")
+    expect tallies(tab) == count and tab.is_checked("No peeking") == (sealing != :unsealed)
+  }
+}
