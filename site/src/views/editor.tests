@@ -96,6 +96,7 @@ test "Redo doesn't show how sealed ballots end" {
   tab = open_small()
   tab.click("No peeking")
   open_editor(tab)
+  tab.click("Show them")
   fill_batch(tab, "District 1 batch 1", "0", "200")
   tab.click("Cast these ballots")
   tab.click("Undo")

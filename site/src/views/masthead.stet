@@ -1,4 +1,5 @@
 import icons { Icon }
+import widgets/dialog
 import ../state/darkroom
 import ../state/playback
 import ../state/sharing
@@ -6,6 +7,12 @@ import ./editor { Editor }
 
 pub view Masthead() {
   var is_editing = false
+
+  action open_editor() {
+    skip if running
+
+    if await may_show_ballots() { @is_editing = true }
+  }
 
   <header class="masthead">
     <hgroup>
@@ -43,10 +50,21 @@ pub view Masthead() {
       <button aria-label="Copy link" on.click={sharing.copy_link()}>
         <Icon name={icons.link}/><span class="wide-only">"Copy link"</span>
       </button>
-      <button aria-label="Invent an election" on.click={@is_editing = true}>
+      <button aria-label="Invent an election" on.click={open_editor()}>
         <Icon name={icons.pencil}/><span class="wide-only">"Invent an election"</span>
       </button>
     </div>
   </header>
   if @is_editing { <Editor on.close={@is_editing = false}/> }
+}
+
+fn may_show_ballots() -> Bool {
+  darkroom.catch_up()
+  if not playback.has_secrets { return true }
+  await dialog.confirm(
+    "Show the sealed ballots?",
+    detail: "The form lists every ballot, and how the night will end.",
+    accept: "Show them",
+    decline: "Keep them sealed",
+  )
 }

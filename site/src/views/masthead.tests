@@ -96,6 +96,7 @@ test "the form opens unasked just when no batch is sealed, at any moment and how
 
     expect text_of(tab, ".totals") == "Every night will end 270 to 230"
     tab.click("Cancel")
+    expect tab.is_focused(invent_button)
     expect tallies(tab) == count and tab.is_checked("No peeking") == (sealing != :unsealed)
   }
 }
