@@ -121,3 +121,38 @@ test "after a link, No peeking is on if it was on here or in the link" {
   expect tab.is_checked("No peeking") == (was_sealed or has_seal)
   expect tallies(tab) == "0 | 0 | 500"
 }
+
+fn first_frame(tab: BrowserTab) -> Text { text_of(tab, ".film li:first-child :is(strong, .kind)") }
+
+test "opening the teacher's link again asks before it replaces a student's order" {
+  set_time_limit(2m)
+  tab = open_sample()
+  link = link_from(tab)
+  tab.click("Reverse")
+  tab.visit(link)
+  tab.click("Keep mine")
+  tab.reload()
+  expect first_frame(tab) == "Loupe Valley | Mail" and not tab.is_visible("Keep mine")
+
+  tab.visit(link)
+  tab.click("Open it")
+  expect first_frame(tab) == "Latent Moor | Country"
+  tab.click("Undo")
+  expect first_frame(tab) == "Loupe Valley | Mail"
+}
+
+test "a link doesn't ask when the order is hung, is the link's own or was never saved" {
+  set_time_limit(2m)
+  tab = open_sample()
+  link = link_from(tab)
+  tab.click("Reverse")
+  tab.click("Hang on the line")
+  for _ in 0..2 {
+    tab.visit(link)
+    expect not tab.is_visible("Keep mine") and first_frame(tab) == "Latent Moor | Country"
+    expect tab.count(css(".print")) == 3
+  }
+
+  fresh = open_tab(link_to(sample, sample_reversed()), browser: "student")
+  expect not fresh.is_visible("Keep mine") and first_frame(fresh) == "Loupe Valley | Mail"
+}
