@@ -4,7 +4,7 @@ import ../rules/election { Election }
 import ../rules/fixtures { small_election }
 import ../rules/invent { invent }
 import ../rules/sample { sample }
-import ../rules/work { Work }
+import ../rules/work { Print, Work }
 import ../views/visit { film, link_to, open_sample, open_small, open_with, tallies, text_of }
 
 with test_tabs
@@ -155,4 +155,41 @@ test "a link doesn't ask when the order is hung, is the link's own or was never 
 
   fresh = open_tab(link_to(sample, sample_reversed()), browser: "student")
   expect not fresh.is_visible("Keep mine") and first_frame(fresh) == "Loupe Valley | Mail"
+}
+
+// Ways to write three nights of the small election, which the film tells apart.
+const orders: List<(List<Int>, Text)> = [
+  ([], "10 20 160 70 10"),
+  ([1, 2, 3, 4, 5], "10 20 160 70 10"),
+  ([3], "160 10 20 70 10"),
+  ([3, 99, 1, 3], "160 10 20 70 10"),
+  ([1, 2, 3, 5, 4], "10 20 160 10 70"),
+]
+
+test "a link to the same election asks just when a night would be lost, and no changes nothing" {
+  set_time_limit(5m)
+  (hung, hung_film) = orders[each(0, 3)]
+  prints: List<Print> = [Print { id: 1, title: "Hung", order: hung }]
+  tab = open_small()
+  for (mine, my_film) in orders {
+    for (theirs, their_film) in orders {
+      saved = json.encode(Work { election: small_election(), order: mine, prints })
+      tab.store(:local, "darkroom", saved)
+      if their_film != my_film and hung_film != my_film {
+        tab.click("Next batch")
+        before = tab.screen()
+        tab.visit(link_to(small_election(), theirs, is_sealed: true))
+        expect tab.is_visible("Keep mine")
+        tab.press("escape")
+        expect tab.screen() == before and tab.stored(:local, "darkroom") == saved
+        tab.visit(link_to(small_election(), theirs))
+        tab.click("Open it")
+      } else {
+        tab.visit(link_to(small_election(), theirs))
+      }
+
+      expect not tab.is_visible("Keep mine") and film(tab) == their_film
+      expect tab.count(css(".print")) == 1 and tab.address() == "/"
+    }
+  }
 }
