@@ -116,3 +116,42 @@ pub fn Work.take_down(edit self, id: u32) {
 
   @prints.retain(print => print.id != id)
 }
+
+// Another night of the same election leaves the line alone, so a teacher can collect a class's.
+pub fn Work.open(edit self, election: Election, order: [Int]) {
+  claim @election == election and @order == order
+  claim if election == old @election { @prints == old @prints } else { @prints.is_empty() }
+
+  if election != @election { self = Work { election } }
+  @order = copy order
+}
+
+pub type Loss = election | order
+
+// What would be lost by opening this night, if anything would.
+pub fn Work.loss(self, election: Election, order: [Int]) -> Loss? {
+  spec mine = @night(@order).order
+  spec is_hung = any print in @prints { @night(print.order).order == mine }
+  claim (result == Loss.election) == (election != @election)
+  claim if result == Loss.order { @night(order).order != mine and not is_hung }
+
+  if election != @election { return Loss.election }
+  if @night(order) == @night(@order) or @prints.any(print => @is_in_tray(print)) { return none }
+  Loss.order
+}
+
+// Whether this night is in the tray or on the line.
+spec fn Work.holds(self, night: Night) -> Bool {
+  @night(@order) == night or any print in @prints { @night(print.order) == night }
+}
+
+pub proof fn no_night_is_lost_unasked(work: Work, election: Election, order: [Int], night: Night) {
+  require work.loss(election, order) is none and work.holds(night)
+  claim after_opening(work, election, order).holds(night)
+}
+
+spec fn after_opening(work: Work, election: Election, order: [Int]) -> Work {
+  var opened = work
+  opened.open(election, order)
+  opened
+}

@@ -5,8 +5,9 @@ import extra/undo
 import ../picture/atlas { Atlas }
 import ../rules/challenges { challenges_for }
 import ../rules/election { Election }
+import ../rules/handout { Handout }
 import ../rules/sample { first_work }
-import ../rules/work { Print, Work }
+import ../rules/work { Loss, Print, Work }
 
 pub var history = undo.History<Work>.new(max_steps: 200)
 
@@ -17,7 +18,6 @@ live seal = storage.slot("sealed", false)
 pub live election = @saved.value.election
 pub live night = @saved.value.night(@saved.value.order)
 pub live challenges = challenges_for(@election)
-pub live has_saved_work = @saved.found is not none
 pub live prints = @saved.value.prints
 pub live obstacle = @saved.value.obstacle()
 pub live atlas = Atlas(@election)
@@ -64,9 +64,15 @@ pub fn step_forward() {
 
 pub fn revise(revised: Election) { change(work => work.revise(revised)) }
 
-pub fn start_afresh(fresh: Election, order: [Int]) {
-  change(work => work = Work { election: fresh, order: copy order })
+pub fn start_afresh(fresh: Election) { change(work => work = Work { election: fresh }) }
+
+// A browser that has saved no work has none to lose.
+pub fn loss_from(handout: Handout) -> Loss? {
+  catch_up()
+  (try @saved.found).loss(handout.election, handout.order)
 }
+
+pub fn open(handout: Handout) { change(work => work.open(handout.election, handout.order)) }
 
 pub fn reorder(ids: [Int]) { change(work => work.order = copy ids) }
 

@@ -4,6 +4,7 @@ import router
 import widgets/dialog
 import widgets/toasts
 import ../rules/handout { Handout, read_handout }
+import ../rules/work { Loss }
 import ./darkroom
 import ./playback
 
@@ -40,9 +41,12 @@ task follow_link {
 }
 
 fn open(handout: Handout) {
-  darkroom.catch_up()
-  replaces_work = darkroom.has_saved_work and handout.election != darkroom.election
-  if replaces_work and not await agrees_to_open(handout.election.place) { return }
+  // Another tab may put more at stake while a question is open, and a yes doesn't cover that.
+  var accepted: Loss? = none
+  while darkroom.loss_from(handout) is some(loss) and loss != accepted {
+    if not await accepts(loss, handout.election.place) { return }
+    accepted = loss
+  }
 
   if handout.is_sealed { darkroom.put_on_seal() }
   put_in_tray(handout)
@@ -53,20 +57,20 @@ fn put_in_tray(handout: Handout) {
   // Other tabs draw each save as it comes, so a seal has to be saved before its election.
   if handout.is_sealed and not darkroom.is_sealed { panic("a sealed election has no seal yet") }
 
-  // Another night of the same election leaves the line alone, so a teacher can collect a class's.
-  if handout.election == darkroom.election {
-    darkroom.reorder(handout.order)
-  } else {
-    darkroom.start_afresh(handout.election, handout.order)
-  }
+  darkroom.open(handout)
 }
 
-fn agrees_to_open(place: Str) -> Bool {
-  detail = "It will replace the election that's here, and the nights on the line."
-  await dialog.confirm(
-    "Open the election of {place}?",
-    detail: detail,
-    accept: "Open it",
-    decline: "Keep mine",
-  )
+fn accepts(loss: Loss, place: Str) -> Bool {
+  (question, detail) = match loss {
+    :election => (
+      "Open the election of {place}?",
+      "It will replace the election that's here, and the nights on the line.",
+    )
+    :order => (
+      "Open this link's counting order?",
+      "It will replace the order that's here, which isn't on the line.",
+    )
+  }
+
+  await dialog.confirm(question, detail: detail, accept: "Open it", decline: "Keep mine")
 }

@@ -193,3 +193,33 @@ test "a link to the same election asks just when a night would be lost, and no c
     }
   }
 }
+
+test "a yes to losing an order isn't a yes to losing an election that was saved meanwhile" {
+  set_time_limit(2m)
+  tab = open_small()
+  tab.visit(link_to(small_election(), [3]))
+  expect tab.is_visible("Open this link's counting order?")
+  theirs = Work { election: Election { ..small_election(), place: "Theirs" } }
+  tab.store(:local, "darkroom", json.encode(theirs), is_heard: each(true, false))
+  tab.click("Open it")
+  expect tab.is_visible("Open the election of Twoshire?") and text_of(tab, ".race") == "Theirs"
+  tab.click("Open it")
+  expect text_of(tab, ".race") == "Twoshire" and film(tab) == "160 10 20 70 10"
+}
+
+test "a link asks about an order that was saved while the tab slept, or that couldn't be saved" {
+  set_time_limit(2m)
+  tab = open_small()
+  tab.click("Hang on the line")
+  if each(true, false) {
+    reversed = Work { election: small_election(), order: [5, 4, 3, 2, 1] }
+    tab.store(:local, "darkroom", json.encode(reversed), is_heard: false)
+  } else {
+    tab.set_storage_full(true)
+    tab.click("Reverse")
+  }
+
+  tab.visit(link_to(small_election(), []))
+  tab.click("Keep mine")
+  expect film(tab) == "10 70 160 20 10"
+}

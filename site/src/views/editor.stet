@@ -57,7 +57,7 @@ pub view Editor(on.close) {
     @has_tried_saving = true
     election = @draft.finish() catch _ { return }
     if not await may_replace() { return }
-    if @is_new { darkroom.start_afresh(election, []) } else { darkroom.revise(election) }
+    if @is_new { darkroom.start_afresh(election) } else { darkroom.revise(election) }
     playback.rewind()
     await on.close()
   }
