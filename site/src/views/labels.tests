@@ -1,0 +1,67 @@
+// The districts' labels, as Chromium lays them out.
+import test_tabs { BoundingBox, BrowserTab, css, wait }
+import ../rules/election { Batch, Election, Name }
+import ../rules/fixtures { small_election }
+import ../rules/work { Work }
+import ./visit { open_sample, open_with, text_of }
+import ../rules/sample { sample }
+
+with test_tabs
+
+const wards: List<Name> = List.filled_by(12, at => "Springfield Ward {at + 1}")
+
+// Each district has one batch. Ann wins the first, Cyd the second, the third is tied, and so on.
+fn open_map(map_seed: u16, districts: [Name]) -> BrowserTab {
+  batches = List.filled_by(districts.size, id => {
+    Batch { id, district: id, kind: :town, amber: [3, 1, 2][id % 3], cyan: 2 }
+  })
+
+  election = Election { ..small_election(), map_seed, districts: copy districts, batches }
+  open_with(Work { election })
+}
+
+fn is_within(box: BoundingBox, frame: BoundingBox) -> Bool {
+  frame.x <= box.x
+    and box.x + box.width <= frame.x + frame.width
+    and frame.y <= box.y
+    and box.y + box.height <= frame.y + frame.height
+}
+
+fn expect_clear_labels(tab: BrowserTab, count: Int) {
+  (boxes, tray) = (tab.bounding_boxes(css(".label")), tab.bounding_box(css("#map")))
+  expect boxes.size == count
+  for at, box in boxes {
+    expect boxes[..at].filter(other => other.overlaps(box)) == []
+    expect is_within(box, tray)
+  }
+
+  expect not tab.overflows_horizontally(css(".label"))
+  expect not tab.overflows_horizontally(css("html"))
+}
+
+// Looks at each width before the count, and again with every district called.
+fn expect_clear_map(tab: BrowserTab, count: Int, widths: [Int]) {
+  for (step, marks) in [("Back to the start", 0), ("Skip to the end", count)] {
+    if tab.is_enabled(step) { tab.click(step) }
+    for width in widths {
+      tab.resize(width, 800)
+      expect_clear_labels(tab, count)
+      expect tab.count(css(".label svg")) == marks
+    }
+  }
+}
+
+test "Springfield's twelve wards have labels that don't cover each other" {
+  set_time_limit(2m)
+  tab = open_map(7, wards)
+  expect_clear_map(tab, 12, [360, 390, 1280])
+}
+
+test "the sample keeps its names from 390 pixels up" {
+  set_time_limit(2m)
+  tab = open_sample()
+  for width in [390, 480, 897, 1280, 1920] {
+    expect_clear_map(tab, 8, [width])
+    expect tab.texts(css(".label")) == sample.districts
+  }
+}
