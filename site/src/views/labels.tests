@@ -65,3 +65,34 @@ test "the sample keeps its names from 390 pixels up" {
     expect tab.texts(css(".label")) == sample.districts
   }
 }
+
+fn named(count: Int, start: Str) -> List<Name> {
+  List.filled_by(count, at => "{start}{Char(u8(65 + at))}")
+}
+
+test "no labels overlap or leave the tray, whatever the map, the names and the width" {
+  set_time_limit(10m)
+
+  // Of all the maps, 58961 has the closest of twelve towns, and 22483 the closest of seven.
+  (seed, names) = each(
+    (1, wards),
+    (7, wards),
+    (58961, wards),
+    (1, named(12, "Much Wenlock upon Marsh")),
+    (7, named(12, "W".repeat(23))),
+    (58961, named(12, "W".repeat(23))),
+    (58961, named(12, "")),
+    (22483, named(7, "Ward ")),
+    (3, named(5, "東京都".repeat(7))),
+    (2, named(3, "Much Wenlock upon Marsh")),
+  )
+  tab = open_map(u16(seed), names)
+  expect_clear_map(tab, names.size, [360, 390, 600, 897, 1280])
+  for width in [360, 390, 1280] {
+    tab.resize(width, 800)
+    tab.click(css(".label:nth-of-type(3)"))
+    expect text_of(tab, ".race") == "{names[2]} only"
+    expect_clear_labels(tab, names.size)
+    tab.click("Watch all districts")
+  }
+}
