@@ -3,7 +3,7 @@
 import json { Json }
 import ./caller { Side }
 
-// More districts than this don't leave room for their names on the map.
+// More districts than this don't leave room for their labels on the map.
 pub const max_districts = 12
 
 // With a batch every quarter of an hour, this many keeps the count within one turn of the clock.

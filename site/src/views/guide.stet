@@ -14,7 +14,7 @@ pub view Guide() {
           "Each grain is up to {@per_grain.with_commas()} ballots. "
         }
         "Town ballots crowd together, country ballots settle over the hills, and mail lines the post roads. "
-        "A district is toned once it's called. Click its name to watch its own count."
+        "A district is toned once it's called. Click its label to watch its own count."
       </p>
     </section>
     <section>

@@ -1,9 +1,13 @@
 // The districts' labels, as Chromium lays them out.
-import test_tabs { BoundingBox, BrowserTab, css, wait }
+import test_tabs { BoundingBox, BrowserTab, css }
+import ../picture/island { Island }
+import ../picture/labels { number_height, number_width }
+import ../picture/paint_tray
+import ../picture/shapes { Point }
 import ../rules/election { Batch, Election, Name }
 import ../rules/fixtures { small_election }
 import ../rules/work { Work }
-import ./visit { open_sample, open_with, text_of }
+import ./visit { link_to, open_sample, open_with, text_of }
 import ../rules/sample { sample }
 
 with test_tabs
@@ -95,4 +99,66 @@ test "no labels overlap or leave the tray, whatever the map, the names and the w
     expect_clear_labels(tab, names.size)
     tab.click("Watch all districts")
   }
+}
+
+test "numbers sit on their towns, show their calls, and have a key of the full names" {
+  set_time_limit(2m)
+  tab = open_map(7, wards)
+  tab.click("Skip to the end")
+  for width in [360, 1280] {
+    tab.resize(width, 800)
+    expect text_of(tab, ".label.amber") == "1 | 4 | 7 | 10"
+    expect text_of(tab, ".label.cyan") == "2 | 5 | 8 | 11"
+    expect tab.texts(css(".key li")) == List.filled_by(12, at => "{at + 1} {wards[at]}")
+    expect not tab.overflows_horizontally(css(".key, .key li"))
+
+    tray = tab.bounding_box(css("#map"))
+    scale = paint_tray.width / tray.width
+    for district, box in tab.bounding_boxes(css(".label")) {
+      expect box.width * scale < number_width and box.height * scale < number_height
+      middle = Point {
+        x: (box.x + box.width / 2.0 - tray.x) * scale - paint_tray.inset,
+        y: (box.y + box.height / 2.0 - tray.y) * scale - paint_tray.inset,
+      }
+
+      expect middle.distance(Island(7, 12).town(district)) < 5.0
+    }
+  }
+
+  tab.click("Springfield Ward 12")
+  expect text_of(tab, ".race") == "Springfield Ward 12 only"
+}
+
+test "names come back when there's room for them, in a wider window or another election" {
+  set_time_limit(2m)
+  names = named(8, "Halide Bay ")
+  tab = open_map(7, names)
+  for (width, shown) in [(360, List<Name>()), (1280, names)] {
+    tab.resize(width, 800)
+    expect tab.texts(css(".label:not(.numbered)")) == shown
+    expect tab.count(css(".key li")) == 8 - shown.size
+  }
+
+  tab.resize(360, 800)
+  tab.visit(link_to(small_election(), []))
+  tab.click("Open it")
+  expect text_of(tab, ".label") == "North | South" and tab.count(css(".key")) == 0
+  tab.click("Undo")
+  expect text_of(tab, ".label") == "1 | 2 | 3 | 4 | 5 | 6 | 7 | 8"
+}
+
+test "called names are still clear at the narrowest width that shows them" {
+  set_time_limit(5m)
+  names = each(named(8, "Halide Bay "), named(12, "Fogmere "))
+  tab = open_map(7, names)
+  tab.click("Skip to the end")
+  var numbers_at = 360, names_at = 616
+  while names_at - numbers_at > 1 {
+    width = (numbers_at + names_at) / 2
+    tab.resize(width, 800)
+    expect_clear_labels(tab, names.size)
+    if tab.count(css(".key")) == 0 { names_at = width } else { numbers_at = width }
+  }
+
+  expect 360 < numbers_at and names_at < 616
 }

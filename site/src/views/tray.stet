@@ -1,5 +1,6 @@
 import browser
 import icons { Icon }
+import ../picture/labels { Bounds }
 import ../picture/paint_map { coats_per_batch }
 import ../picture/paint_tray
 import ../picture/shapes { Point }
@@ -12,13 +13,25 @@ import ../state/playback
 const developing_ms = 850.0
 
 pub view Tray() {
+  var names_fit = true
+  live towns = darkroom.atlas.towns
+  live places = if @names_fit { @towns } else { labels.number_spots(@towns) }
+
   <div class="tray">
     // Another election or another order needs a fresh sheet.
     <Picture key={(darkroom.election, darkroom.night.ids())}/>
-    for district, town in darkroom.atlas.towns key district {
-      <Label district={district} town={town}/>
+    <StandIns key={darkroom.election} on.measure={@names_fit = value}/>
+    for district, place in @places key district {
+      <Label district={district} place={place} is_number={not @names_fit}/>
     }
   </div>
+  if not @names_fit {
+    <ol class="key" aria-label="Key to the map">
+      for district, name in darkroom.election.districts key district {
+        <li><b>{district + 1}</b>" {name}"</li>
+      }
+    </ol>
+  }
 }
 
 view Picture() {
@@ -68,21 +81,53 @@ view Picture() {
   ></canvas>
 }
 
-view Label(district: Size, town: Point) {
+// Only the browser knows how much room a name takes, so these unseen copies are measured. Each has
+// a call's mark, so that the map doesn't change to numbers partway through the count.
+view StandIns(on.measure: Bool) {
+  fn keep_measuring(layer: HTMLElement) {
+    names = layer.children.list()
+    observer = ResizeObserver(_ => {
+      on.measure(labels.all_fit(names.map(name => bounds_of(name)), bounds_of(layer)))
+    })
+
+    observer.observe(layer)
+    for name in names { observer.observe(name) }
+  }
+
+  <div class="stand-ins" on.mount={keep_measuring(element)}>
+    for district, town in darkroom.atlas.towns key district {
+      <span style.left="{percent_across(town)}%" style.top="{percent_down(town)}%">
+        <Icon name={icons.check}/>{darkroom.election.districts[district]}
+      </span>
+    }
+  </div>
+}
+
+fn bounds_of(element: Element) -> Bounds {
+  box = element.get_bounding_client_rect()
+  Bounds { left: box.left, top: box.top, right: box.right, bottom: box.bottom }
+}
+
+fn percent_across(place: Point) -> F64 { (place.x + paint_tray.inset) / paint_tray.width * 100.0 }
+fn percent_down(place: Point) -> F64 { (place.y + paint_tray.inset) / paint_tray.height * 100.0 }
+
+view Label(district: Size, place: Point, is_number: Bool) {
   verdict = call(darkroom.night.returns(:district(district), playback.moment))
   name = darkroom.election.districts.get(district) else return
 
   <button
     class="label plain"
+    aria-label={name}
     aria-pressed={playback.race == :district(district)}
     on.click={playback.watch(district)}
+    class.numbered={is_number}
     class.amber={verdict == :called(:amber)}
     class.cyan={verdict == :called(:cyan)}
-    style.left="{(town.x + paint_tray.inset) / paint_tray.width * 100.0}%"
-    style.top="{(town.y + paint_tray.inset) / paint_tray.height * 100.0}%"
+    style.left="{percent_across(place)}%"
+    style.top="{percent_down(place)}%"
   >
     if verdict is :called(_) { <Icon name={icons.check}/> }
     if verdict == :tied { <Icon name={icons.equal}/> }
-    {name}
+    if is_number { "{district + 1}" } else { "{name}" }
   </button>
 }
