@@ -1,5 +1,8 @@
 import test_tabs { BrowserTab, css }
-import ./visit { color_in, hue, open_small, tallies, text_of }
+import ../rules/election { Election }
+import ../rules/fixtures { small_election }
+import ../rules/work { Work }
+import ./visit { color_in, hue, open_small, open_with, tallies, text_of }
 
 with test_tabs
 
@@ -58,4 +61,16 @@ test "the scoreboard paints the band of the race that's watched, and a print the
 
   expect tints(tab, ".print .band canvas", 0.395, [69.0, 63.0, 9.0, 3.0]) == "paper band band paper"
   expect tints(tab, ".print .band canvas", 0.6, [61.0, 55.0, 41.0, 35.0]) == "paper band band paper"
+}
+
+test "the band shows the end of a long candidate's name" {
+  election = Election {
+    ..small_election(),
+    amber_name: "Councillor Maria Alvarez",
+    cyan_name: "Councillor Maria Andrews",
+  }
+
+  tab = open_with(Work { election })
+  tab.resize(390, 800)
+  expect not tab.overflows_horizontally(css(".edge"))
 }
