@@ -1,8 +1,9 @@
+import json
 import test_tabs { BrowserTab, css }
-import ../rules/election { Election }
+import ../rules/election { Batch, Election, Name }
 import ../rules/fixtures { small_election }
-import ../rules/work { Work }
-import ./visit { color_in, hue, open_small, open_with, tallies, text_of }
+import ../rules/work { Print, Work }
+import ./visit { color_in, hue, is_within, open_small, open_with, tallies, text_of }
 
 with test_tabs
 
@@ -73,4 +74,50 @@ test "the band shows the end of a long candidate's name" {
   tab = open_with(Work { election })
   tab.resize(390, 800)
   expect not tab.overflows_horizontally(css(".edge"))
+}
+
+fn expect_whole_names(tab: BrowserTab, band: Str, names: [Name]) {
+  expect text_of(tab, "{band} :is(.amber, .cyan)") == "▲ {names[0]} | ▼ {names[1]}"
+  expect not tab.overflows_horizontally(css("{band}, {band} span"))
+  words = tab.bounding_boxes(css("{band} span"))
+  for name in tab.bounding_boxes(css("{band} :is(.amber, .cyan)")) {
+    expect words.filter(word => word.overlaps(name)) == [name]
+    expect is_within(name, tab.bounding_box(css(band)))
+  }
+}
+
+test "every band shows both names whole and uncovered, wherever the moment of certainty falls" {
+  set_time_limit(5m)
+  names: List<Name> = each(
+    ["Councillor Maria Alvarez", "Councillor Maria Andrews"],
+    ["W".repeat(24), "Cyd"],
+    ["🦊".repeat(24), "東京都".repeat(8)],
+  )
+
+  // The first batch outweighs the rest, so the winner is certain as soon as it's counted.
+  batches = List.filled_by(6, id => {
+    Batch { id, district: 0, kind: :town, amber: if id == 0 { 99 } else { 1 }, cyan: 1 }
+  })
+
+  prints = List.filled_by(6, at => {
+    Print { id: u32(at), title: "", order: List.filled_by(at, before => before + 1) }
+  })
+
+  election = Election { ..small_election(), amber_name: names[0], cyan_name: names[1], batches }
+  tab = open_with(Work { election, prints })
+  tab.set_reduced_motion(true)
+  times = ["8:15", "8:30", "8:45", "9:00", "9:15", "9:30"].map(time => "Certain at {time} pm")
+  expect tab.texts(css(".print .certain")) == times
+  for width in [360, 640, 1280] {
+    tab.resize(width, 800)
+    for print in prints {
+      expect_whole_names(tab, "#print-{print.id} .band", names)
+      tab.store(:local, "darkroom", json.encode(Work { election, order: print.order, prints }))
+      tab.type("Time of night", "6")
+      expect text_of(tab, ".scoreboard .certain") == times[print.id]
+      expect_whole_names(tab, ".scoreboard .band", names)
+    }
+
+    expect not tab.overflows_horizontally(css("html"))
+  }
 }

@@ -1,5 +1,5 @@
 // The districts' labels, as Chromium lays them out.
-import test_tabs { BoundingBox, BrowserTab, css }
+import test_tabs { BrowserTab, css }
 import ../picture/island { Island }
 import ../picture/labels { number_height, number_width }
 import ../picture/paint_tray
@@ -7,7 +7,7 @@ import ../picture/shapes { Point }
 import ../rules/election { Batch, Election, Name }
 import ../rules/fixtures { small_election }
 import ../rules/work { Work }
-import ./visit { link_to, open_sample, open_with, text_of }
+import ./visit { is_within, link_to, open_sample, open_with, text_of }
 import ../rules/sample { sample }
 
 with test_tabs
@@ -22,13 +22,6 @@ fn open_map(map_seed: u16, districts: [Name]) -> BrowserTab {
 
   election = Election { ..small_election(), map_seed, districts: copy districts, batches }
   open_with(Work { election })
-}
-
-fn is_within(box: BoundingBox, frame: BoundingBox) -> Bool {
-  frame.x <= box.x
-    and box.x + box.width <= frame.x + frame.width
-    and frame.y <= box.y
-    and box.y + box.height <= frame.y + frame.height
 }
 
 fn expect_clear_labels(tab: BrowserTab, count: Int) {

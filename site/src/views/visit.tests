@@ -1,5 +1,5 @@
 import json
-import test_tabs { BrowserTab, TestColor, css, open_tab }
+import test_tabs { BoundingBox, BrowserTab, TestColor, css, open_tab }
 import ../rules/election { Election }
 import ../rules/fixtures { small_election }
 import ../rules/handout { Handout }
@@ -34,6 +34,13 @@ pub fn tallies(tab: BrowserTab) -> Text { text_of(tab, ".tallies dd") }
 pub fn color_in(tab: BrowserTab, canvas: Str, across: F64, down: F64) -> TestColor {
   box = tab.bounding_box(css(canvas))
   tab.color_at(css(canvas), across * box.width, down * box.height)
+}
+
+pub fn is_within(box: BoundingBox, frame: BoundingBox) -> Bool {
+  frame.x <= box.x
+    and box.x + box.width <= frame.x + frame.width
+    and frame.y <= box.y
+    and box.y + box.height <= frame.y + frame.height
 }
 
 pub fn hue(color: TestColor) -> Text {
