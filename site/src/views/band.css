@@ -3,11 +3,12 @@
 canvas { display: block; width: 100% }
 span { font-size: clamp(0.625rem, 2.4cqw, 0.8rem); font-weight: 700; white-space: nowrap }
 
-.edge { position: absolute; left: 0.25em; max-width: 42%; padding: 0 0.3em; overflow: hidden; text-overflow: ellipsis }
-.edge.amber { top: 0.25em }
-.edge.cyan { bottom: 0.25em }
-.edge.middle { top: 50%; translate: 0 -100% }
+/* The names are outside the plot, where they can wrap and nothing is drawn over them. */
+.edge { display: block; width: fit-content; max-width: 95%; margin-inline: auto; text-align: center; white-space: normal; overflow-wrap: anywhere }
+.edge.amber { margin-bottom: 0.3rem }
+.middle { position: absolute; top: 50%; left: 0.55em; translate: 0 -100% }
 
 .certain { position: absolute; top: 0; padding: 0.1em 0.45em; background: #c21807; color: white; translate: -100% }
-.certain.early { top: 2em; translate: none }
-.hours { display: flex; justify-content: space-between; padding-top: 0.15rem; opacity: 0.75 }
+.certain.early { translate: none }
+.foot { display: flex; align-items: baseline; gap: 0.3rem; padding-top: 0.15rem }
+.hour { opacity: 0.75 }

@@ -17,6 +17,7 @@ pub view Band(chart: Chart) {
   }
 
   <div class="band">
+    <span class="edge amber">"▲ {darkroom.election.amber_name}"</span>
     <div class="plot">
       <canvas
         width="1000"
@@ -25,9 +26,7 @@ pub view Band(chart: Chart) {
         aria-label="The band of possible results, up to {words.clock(chart.moment)}"
         on.mount={@canvas = element}
       ></canvas>
-      <span class="edge amber">"▲ {darkroom.election.amber_name}"</span>
-      <span class="edge middle">"tie"</span>
-      <span class="edge cyan">"▼ {darkroom.election.cyan_name}"</span>
+      <span class="middle">"tie"</span>
       if chart.certain_at is some(moment) {
         <span
           class="certain"
@@ -38,6 +37,10 @@ pub view Band(chart: Chart) {
         </span>
       }
     </div>
-    <div class="hours"><span>{words.clock(0)}</span><span>{words.clock(@end)}</span></div>
+    <div class="foot">
+      <span class="hour">{words.clock(0)}</span>
+      <span class="edge cyan">"▼ {darkroom.election.cyan_name}"</span>
+      <span class="hour">{words.clock(@end)}</span>
+    </div>
   </div>
 }
