@@ -5,7 +5,7 @@ type DistrictCount = Int where 1 <= it <= 12
 test "a number stays by its own town" (seed: u16, count: DistrictCount) {
   land = Island(seed, count)
   towns = List.filled_by(count, district => land.town(district))
-  for district, spot in number_spots(towns) { expect spot.distance(towns[district]) < 45.0 }
+  for district, spot in number_spots(towns) { expect spot.distance(towns[district]) < 30.0 }
 }
 
 test "a number makes way for one that's already there" {
