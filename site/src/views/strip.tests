@@ -2,7 +2,7 @@ import test_tabs { css, open_tab, role, wait }
 import ../rules/election { Election }
 import ../rules/fixtures { small_election }
 import ../rules/work { Work }
-import ./visit { film, open_small, open_with, tallies, text_of }
+import ./visit { film, open_sample, open_small, open_with, tallies, text_of }
 
 with test_tabs
 
@@ -55,6 +55,21 @@ test "every ready-made order does what it says, and ends the same" {
 
   tab.click("Shuffle")
   expect film(tab) != "10 20 160 70 10" and tallies(tab) == "270 | 230 | 0"
+}
+
+test "one district at a time takes the sample's districts in turn, each with its smallest batch first" {
+  set_time_limit(2m)
+  tab = open_sample()
+  tab.click("Sort")
+  tab.click(role(:menuitem, "One district at a time"))
+  expect text_of(tab, ".film li:nth-child(-n + 9) :is(strong, .kind)")
+    == [
+      "Halide Bay | Mail | Halide Bay | Country | Halide Bay | Town",
+      "Shutterby | Mail | Shutterby | Town | Shutterby | Country",
+      "Latent Moor | Mail | Latent Moor | Town | Latent Moor | Country",
+    ].join(" | ")
+  tab.type("Time of night", "9")
+  expect text_of(tab, ".clock") == "10:15 pm" and tallies(tab) == "8,069 | 9,419 | 38,576"
 }
 
 test "an order can be undone and redone, and outlasts a reload" {
