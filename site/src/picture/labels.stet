@@ -38,7 +38,10 @@ const rows = 72
 pub fn number_spots(towns: [Point]) -> List<Point> {
   claim result.size == towns.size
   claim every later in 0..result.size {
-    every earlier in 0..later { have_room(result[earlier], result[later]) }
+    every earlier in 0..later {
+      (result[earlier].x - result[later].x).abs() >= number_width
+        or (result[earlier].y - result[later].y).abs() >= number_height
+    }
   }
 
   var taken = List<Point>()
@@ -49,13 +52,12 @@ pub fn number_spots(towns: [Point]) -> List<Point> {
 
   for town in towns {
     nearest = free.min_by(spot => spot.distance(town)) else panic("the map is full")
-    free.retain(spot => have_room(nearest, spot))
+    free.retain(spot => {
+      (nearest.x - spot.x).abs() >= number_width or (nearest.y - spot.y).abs() >= number_height
+    })
+
     taken.push(nearest)
   }
 
   taken
-}
-
-fn have_room(one: Point, other: Point) -> Bool {
-  (one.x - other.x).abs() >= number_width or (one.y - other.y).abs() >= number_height
 }
