@@ -1,7 +1,8 @@
 import test_tabs { css, open_tab, wait }
 import ./rules/election { Batch, Election, Kind, max_batches, max_districts, max_votes }
+import ./rules/sample { first_work }
 import ./rules/work { Print, Work }
-import ./views/visit { open_small, open_with, tallies, text_of }
+import ./views/visit { expect_readable_print, open_small, open_with, tallies, text_of }
 
 with test_tabs
 
@@ -49,6 +50,17 @@ test "the longest names and numbers aren't cut off, on a phone or a projector" {
     tab.resize(width, 740)
     parts = [".frame", ".frame > *", ".label", ".race", ".headline", ".tallies *", ".print dl"]
     expect parts.filter(part => tab.overflows_horizontally(css(part))).join(", ") == ""
+  }
+}
+
+test "a print's caption is clear of its peg, and the candidates' names head its figures" {
+  set_time_limit(2m)
+  work = each(first_work(), largest_work())
+  tab = open_with(work)
+  tab.set_reduced_motion(true)
+  for width in [360, 640, 1280] {
+    tab.resize(width, 740)
+    expect_readable_print(tab, work.election)
   }
 }
 

@@ -15,8 +15,7 @@ li:nth-child(even) { --tilt: 0.9deg }
 /* These are the cord, which runs the width of the room, and a peg. */
 li::before { content: ""; position: absolute; inset: 0 -100vw auto; height: 3px; background: repeating-linear-gradient(60deg, #a98468 0 3px, #5c4030 3px 5px) }
 
-li::after {
-  content: "";
+.peg {
   position: absolute;
   top: -0.9rem;
   left: calc(50% - 0.4rem);
@@ -51,16 +50,24 @@ li::after {
   70% { rotate: 1.5deg }
 }
 
-figure { position: relative; margin: 0 }
+figure { margin: 0 }
 canvas { display: block; width: 100% }
-figcaption { position: absolute; top: -0.5rem; right: 0; margin: 0; color: inherit; font: 700 0.7rem var(--typed) }
+figcaption { margin: 0; color: inherit; font: 700 0.7rem var(--typed); text-align: right }
 
 input { padding: 0; border: 0; border-bottom: 1px dashed #2c211c55; border-radius: 0; background: none; box-shadow: none; color: inherit; font: italic 1.25rem var(--font-heading) }
 
-dl { display: block; margin: 0; font-size: 0.8rem }
-dl div { display: flex; align-items: baseline; gap: 0.5rem }
-dt { flex: 1; color: inherit; font-size: inherit }
-dd { min-width: 3.6rem; margin: 0; color: var(--print-tone); font-family: var(--typed); text-align: right }
+/* Each candidate has a column, under their name. */
+.figures { display: grid; grid-template-columns: auto 1fr 1fr; gap: 0 0.5rem; font-size: 0.8rem }
+.candidate { align-self: end; color: var(--print-tone); font-weight: 700; line-height: 1.2; text-align: right; overflow-wrap: anywhere }
+.candidate.amber { grid-column: 2 }
+dl, dl div { display: grid; grid-column: 1 / -1; grid-template-columns: subgrid; align-items: baseline; gap: 0 0.5rem; margin: 0; font-size: inherit }
+dt { color: inherit; font-size: inherit }
+dd { margin: 0; color: var(--print-tone); font-family: var(--typed); text-align: right; white-space: nowrap }
+
+/* This figure is neither candidate's, so it stays out of their columns. */
+.changes { display: flex }
+.changes dd { color: inherit }
+
 .final { margin-top: 0.2rem; padding-top: 0.2rem; border-top: 1px solid; font-size: 0.9rem }
 .final * { font-weight: 700 }
 

@@ -22,12 +22,15 @@ pub view Line() {
       </hgroup>
     </header>
     <ul class="line" tabindex="-1">
-      for print in darkroom.prints { <li id="print-{print.id}"><HungPrint print={print}/></li> }
+      for print in darkroom.prints {
+        <li id="print-{print.id}"><HungPrint print={print}/><span class="peg"></span></li>
+      }
       if darkroom.obstacle is none {
         <li>
           <button class="plain vacancy" on.click={darkroom.hang()}>
             "Hang the night in the tray here"
           </button>
+          <span class="peg"></span>
         </li>
       }
     </ul>
@@ -63,19 +66,24 @@ view HungPrint(print: Print) {
     <Snapshot night={@night} moment={@night.end() / 2}/>
     <Title print={print}/>
     <Band chart={@chart}/>
-    <dl>
-      <div class="leads">
-        <dt>"Biggest leads"</dt>
-        for side in Side.all {
-          <Figure side={side} number={story.biggest_lead(@night, side)}/>
-        }
-      </div>
-      <div class="changes"><dt>"Lead changes"</dt><dd>{story.lead_changes(@night)}</dd></div>
-      <div class="final">
-        <dt>"Final count"</dt>
-        for side in Side.all { <Figure side={side} number={@totals.votes(side)}/> }
-      </div>
-    </dl>
+    <div class="figures">
+      for side in Side.all {
+        <span class="candidate {side.name}">{darkroom.election.candidate(side)}</span>
+      }
+      <dl>
+        <div class="leads">
+          <dt>"Biggest leads"</dt>
+          for side in Side.all {
+            <Figure side={side} number={story.biggest_lead(@night, side)}/>
+          }
+        </div>
+        <div class="changes"><dt>"Lead changes"</dt><dd>{story.lead_changes(@night)}</dd></div>
+        <div class="final">
+          <dt>"Final count"</dt>
+          for side in Side.all { <Figure side={side} number={@totals.votes(side)}/> }
+        </div>
+      </dl>
+    </div>
     <footer>
       <button
         class="small"

@@ -1,5 +1,6 @@
 import json
 import test_tabs { BoundingBox, BrowserTab, TestColor, css, open_tab }
+import ../rules/caller { Side }
 import ../rules/election { Election }
 import ../rules/fixtures { small_election }
 import ../rules/handout { Handout }
@@ -41,6 +42,27 @@ pub fn is_within(box: BoundingBox, frame: BoundingBox) -> Bool {
     and box.x + box.width <= frame.x + frame.width
     and frame.y <= box.y
     and box.y + box.height <= frame.y + frame.height
+}
+
+// Looks at the first print, once it has stopped swaying.
+pub fn expect_readable_print(tab: BrowserTab, election: Election) {
+  print = ".line li:first-child"
+  caption = tab.bounding_box(css("{print} figcaption"))
+  expect not caption.overlaps(tab.bounding_box(css("{print} .peg")))
+  expect is_within(caption, tab.bounding_box(css("{print} .print")))
+  expect not tab.overflows_horizontally(css("html, .figures, .figures *"))
+
+  for side in Side.all {
+    expect text_of(tab, "{print} .candidate.{side.name}") == election.candidate(side)
+    name = tab.bounding_box(css("{print} .candidate.{side.name}"))
+    figures = tab.bounding_boxes(css("{print} dd.{side.name}"))
+    expect figures.size >= 2
+    for figure in figures {
+      // A print hangs at a tilt, which moves an edge by a pixel or two.
+      expect name.y + name.height < figure.y + 3.0
+      expect (name.x + name.width - (figure.x + figure.width)).abs() < 3.0
+    }
+  }
 }
 
 pub fn hue(color: TestColor) -> Text {
