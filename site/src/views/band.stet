@@ -4,6 +4,10 @@ import ../picture/paint_band { Chart }
 import ../rules/words
 import ../state/darkroom
 
+// "Certain at" flies to the left of its mark from here on. That's short of halfway, since it can
+// reach into the margin where "tie" is.
+const flag_turns_at_percent = 45
+
 pub view Band(chart: Chart) {
   var canvas: HTMLCanvasElement? = none
   live end: Size = chart.timeline.size - 1
@@ -18,6 +22,7 @@ pub view Band(chart: Chart) {
 
   <div class="band">
     <span class="edge amber">"▲ {darkroom.election.amber_name}"</span>
+    <span class="middle">"tie"</span>
     <div class="plot">
       <canvas
         width="1000"
@@ -26,11 +31,10 @@ pub view Band(chart: Chart) {
         aria-label="The band of possible results, up to {words.clock(chart.moment)}"
         on.mount={@canvas = element}
       ></canvas>
-      <span class="middle">"tie"</span>
       if chart.certain_at is some(moment) {
         <span
           class="certain"
-          class.early={moment * 2 < @end}
+          class.early={moment * 100 < @end * flag_turns_at_percent}
           style.left="{F64(moment * 100) / F64(@end)}%"
         >
           "Certain at {words.clock(moment)}"

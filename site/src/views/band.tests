@@ -121,3 +121,33 @@ test "every band shows both names whole and uncovered, wherever the moment of ce
     expect not tab.overflows_horizontally(css("html"))
   }
 }
+
+test "the word tie is beside the plot, level with its middle, and Certain at still fits" {
+  set_time_limit(5m)
+
+  // The first batch outweighs the rest, and the prints count it near the middle of the night.
+  batches = List.filled_by(39, id => {
+    Batch { id, district: id / 6, kind: :town, amber: if id == 0 { 999 } else { 1 }, cyan: 1 }
+  })
+
+  prints = [17, 18, 19].map(moment => {
+    Print { id: u32(moment), title: "", order: List.filled_by(moment - 1, before => before + 1) }
+  })
+
+  districts: List<Name> = ["A", "B", "C", "D", "E", "F", "G"]
+  tab = open_with(Work { election: Election { ..small_election(), districts, batches }, prints })
+  tab.set_reduced_motion(true)
+
+  // At 616 pixels the prints are at their narrowest.
+  for width in [360, 616, 1280] {
+    tab.resize(width, 800)
+    for band in [".scoreboard", "#print-17", "#print-18", "#print-19"] {
+      word = tab.bounding_box(css("{band} .middle"))
+      plot = tab.bounding_box(css("{band} .band canvas"))
+      expect text_of(tab, "{band} .middle") == "tie" and word.x + word.width < plot.x
+      expect (word.y + word.height / 2.0 - (plot.y + plot.height / 2.0)).abs() < 4.0
+      flag = tab.bounding_box(css("{band} .certain"))
+      expect is_within(flag, tab.bounding_box(css("{band} .band")))
+    }
+  }
+}
