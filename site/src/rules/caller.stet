@@ -48,6 +48,64 @@ pub fn Returns.band(self, side: Side) -> Band {
   Band { least: @votes(side), most: @votes(side) + @uncounted }
 }
 
+// Where a race stands, in whatever wins it: ballots or seats.
+pub data Standing {
+  amber: Int,
+  cyan: Int,
+  undecided: Int,
+  // These are the seats of tied districts.
+  nobody: Int = 0,
+  // Amber's final margin if every uncounted ballot went to cyan, and if every one went to amber.
+  lowest: Int,
+  highest: Int,
+}
+
+pub fn Returns.standing(self) -> Standing {
+  claim result.amber == @amber and result.cyan == @cyan and result.undecided == @uncounted
+  claim result.lowest == @amber - (@cyan + @uncounted)
+  claim result.highest == (@amber + @uncounted) - @cyan
+
+  // A race for ballots is called by the same rule, whichever way it's asked.
+  claim result.verdict() == call(self)
+
+  Standing {
+    amber: @amber,
+    cyan: @cyan,
+    undecided: @uncounted,
+    lowest: @lead(:amber) - @uncounted,
+    highest: @lead(:amber) + @uncounted,
+  }
+}
+
+pub fn Standing.won(self, side: Side) -> Int {
+  if side == :amber { @amber } else { @cyan }
+}
+
+pub fn Standing.total(self) -> Int { @amber + @cyan + @undecided + @nobody }
+
+pub fn Standing.lead(self, side: Side) -> Int {
+  claim result == if side == :amber { @amber - @cyan } else { @cyan - @amber }
+
+  @won(side) - @won(side.rival())
+}
+
+pub fn Standing.leader(self) -> Side? {
+  if @amber > @cyan { Side.amber } else if @cyan > @amber { Side.cyan } else { none }
+}
+
+// A race is over once both ends of its band have the same result.
+pub fn Standing.verdict(self) -> Verdict {
+  claim (result == :called(:amber)) == (@lowest > 0 and @highest > 0)
+  claim (result == :called(:cyan)) == (@lowest < 0 and @highest < 0)
+  claim (result == :tied) == (@lowest == 0 and @highest == 0)
+
+  if outcome(@lowest) == outcome(@highest) { outcome(@lowest) } else { :open }
+}
+
+fn outcome(amber_margin: Int) -> Verdict {
+  if amber_margin > 0 { :called(:amber) } else if amber_margin < 0 { :called(:cyan) } else { :tied }
+}
+
 // Whether counting more of the ballots, however they were cast, could turn `now` into `later`.
 pub spec fn can_become(now: Returns, later: Returns) -> Bool {
   now.amber <= later.amber
