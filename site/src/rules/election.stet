@@ -2,6 +2,7 @@
 // ballots.
 import json { Json }
 import ./caller { Side }
+import ./seats { Seats }
 
 // More districts than this don't leave room for their labels on the map.
 pub const max_districts = 12
@@ -40,7 +41,9 @@ pub data Election {
   map_seed: u16,
   districts: List<Name>,
   batches: List<Batch>,
-} where fit_together(districts.size, batches)
+  // Each district's seats, or none if the election is won by most ballots.
+  seats: List<Seats>? = none,
+} where fit_together(districts.size, batches) and (seats is none or seats?.size == districts.size)
 
 pub Election is Json
 

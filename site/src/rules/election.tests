@@ -15,3 +15,12 @@ test "an election that doesn't hold together can't be read" {
   )
   expect json.try_decode<Election>(text.replace(good, bad)) is none
 }
+
+test "an election by seats is read only if each district has from 1 to 99" {
+  election = Election { ..small_election(), seats: [1, 99] }
+  text = json.encode(election)
+  expect json.try_decode<Election>(text) == election
+
+  bad = each("[]", "[1]", "[1,99,1]", "[0,99]", "[1,100]", "[1.5,99]", `["two",99]`)
+  expect json.try_decode<Election>(text.replace("[1,99]", bad)) is none
+}

@@ -40,3 +40,18 @@ test "a batch that reuses a removed one's id doesn't take its place" {
   expect work.night(work.order).ids() == [4, 3, 2, 1, 5]
   expect line_of(work) == ["1 Backward: 4 3 2 1 5"]
 }
+
+test "a change of rule or of seats keeps every order, and a link that has it is another election" {
+  by_seats = Election { ..small_election(), seats: [1, 1] }
+  (before, after) = each(
+    (small_election(), by_seats),
+    (by_seats, small_election()),
+    (by_seats, Election { ..by_seats, seats: [1, 2] }),
+  )
+  var work = Work { election: before, order: [5, 4, 3, 2, 1] }
+  work.hang("Backward")
+  expect work.loss(after, work.order) == Loss.election
+  work.revise(after)
+  expect work.election == after and work.night(work.order).ids() == [5, 4, 3, 2, 1]
+  expect line_of(work) == ["1 Backward: 5 4 3 2 1"]
+}
