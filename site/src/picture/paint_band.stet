@@ -1,8 +1,10 @@
 // Paints the band of results that are still possible. Time runs to the right. The top edge is every
-// ballot going to amber, the bottom edge is every ballot going to cyan, and the middle is a tie.
+// ballot or seat going to amber, the bottom edge is every one going to cyan, and the middle is a
+// tie.
 import browser
 import math { tau }
-import ../rules/caller { Returns, Side }
+import ../rules/caller { Side, Standing }
+import ../rules/election { Scoring }
 import ./ink { Pen }
 import ./shapes { Point }
 
@@ -10,7 +12,8 @@ pub const width = 500.0
 const height = 230.0
 
 pub data Chart {
-  timeline: List<Returns>,
+  scoring: Scoring,
+  timeline: List<Standing>,
   moment: Size,
   // This is none until the race has been called.
   certain_at: Size?,
@@ -39,24 +42,32 @@ fn Chart.point(self, moment: Int, amber_share: F64) -> Point {
   Point { x: width * F64(moment) / F64(@timeline.size - 1), y: height * (1.0 - amber_share) }
 }
 
-// Amber's share of the counted ballots, at each moment when there are some.
+// Where a margin for amber is drawn, on a scale that runs from losing everything to winning it.
+fn Chart.margin_point(self, moment: Int, margin: Int) -> Point {
+  total = @timeline[0].total()
+  @point(moment, F64(total + margin) / F64(2 * total))
+}
+
+// The lead in seats won, or amber's share of the counted ballots whenever there are some.
 fn Chart.count_line(self, from: Int, to: Int) -> List<Point> {
   var line = List<Point>()
   for moment in from..=to {
-    returns = @timeline[moment]
-    if returns.counted() == 0 { continue }
-    line.push(@point(moment, F64(returns.amber) / F64(returns.counted())))
+    Standing { amber, cyan, .. } = @timeline[moment]
+    if @scoring is :seats(_) {
+      line.push(@margin_point(moment, amber - cyan))
+    } else if amber + cyan > 0 {
+      line.push(@point(moment, F64(amber) / F64(amber + cyan)))
+    }
   }
 
   line
 }
 
-fn band(pen: Pen, chart: Chart, stops: [(Int, Returns)], opacity: F64) {
+fn band(pen: Pen, chart: Chart, stops: [(Int, Standing)], opacity: F64) {
   var top = List<Point>(), bottom = List<Point>()
-  for (moment, returns) in stops {
-    (possible, total) = (returns.band(:amber), F64(returns.total()))
-    top.push(chart.point(moment, F64(possible.most) / total))
-    bottom.push(chart.point(moment, F64(possible.least) / total))
+  for (moment, standing) in stops {
+    top.push(chart.margin_point(moment, standing.highest))
+    bottom.push(chart.margin_point(moment, standing.lowest))
   }
 
   outline = top + bottom.reversed()

@@ -16,7 +16,6 @@ pub fn Returns.votes(self, side: Side) -> Int {
 }
 
 pub fn Returns.counted(self) -> Int { @amber + @cyan }
-pub fn Returns.total(self) -> Int { @amber + @cyan + @uncounted }
 
 // This is negative for the side that's behind.
 pub fn Returns.lead(self, side: Side) -> Int {
@@ -39,13 +38,6 @@ pub fn call(returns: Returns) -> Verdict {
     none if returns.uncounted == 0 => :tied
     else => :open
   }
-}
-
-// The fewest and the most ballots that a side could end the night with.
-pub data Band { least: Int, most: Int }
-
-pub fn Returns.band(self, side: Side) -> Band {
-  Band { least: @votes(side), most: @votes(side) + @uncounted }
 }
 
 // Where a race stands, in whatever wins it: ballots or seats.
@@ -118,13 +110,14 @@ pub proof fn no_ballots_can_overturn_a_call(now: Returns, later: Returns) {
   claim call(now) == :open or call(later) == call(now)
 }
 
-pub proof fn the_band_only_narrows(now: Returns, later: Returns, side: Side) {
+pub proof fn the_band_only_narrows(now: Returns, later: Returns) {
   require can_become(now, later)
-  claim now.band(side).least <= later.band(side).least
-  claim later.band(side).most <= now.band(side).most
+  claim now.standing().lowest <= later.standing().lowest
+  claim later.standing().highest <= now.standing().highest
 }
 
-pub proof fn the_band_is_just_the_possible_results(now: Returns, end: Returns, side: Side) {
+pub proof fn the_band_is_just_the_possible_results(now: Returns, end: Returns) {
   require end.uncounted == 0 and end.amber + end.cyan == now.amber + now.cyan + now.uncounted
-  claim can_become(now, end) == (now.band(side).least <= end.votes(side) <= now.band(side).most)
+  claim can_become(now, end)
+    == (now.standing().lowest <= end.lead(:amber) <= now.standing().highest)
 }

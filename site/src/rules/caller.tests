@@ -10,5 +10,6 @@ test "a level race is tied only once nothing is left" {
 }
 
 test "the band runs from winning none of the uncounted ballots to winning them all" {
-  expect Returns { amber: 60, cyan: 40, uncounted: 25 }.band(:cyan) == Band { least: 40, most: 65 }
+  expect Returns { amber: 60, cyan: 40, uncounted: 25 }.standing()
+    == Standing { amber: 60, cyan: 40, undecided: 25, lowest: -5, highest: 45 }
 }

@@ -34,10 +34,10 @@ pub fn challenges_for(election: Election) -> List<Challenge> {
 
 pub fn Stunt.score(self, night: Night) -> Int {
   match self {
-    :landslide => story.biggest_lead(night, favorite(night))
-    :comeback => story.biggest_lead(night, favorite(night).rival())
-    :seesaw => story.lead_changes(night)
-    :early_night | :cliffhanger => story.certain_at(night, :overall)
+    :landslide => story.biggest_lead(night, :ballots(:overall), favorite(night))
+    :comeback => story.biggest_lead(night, :ballots(:overall), favorite(night).rival())
+    :seesaw => story.lead_changes(night, :ballots(:overall))
+    :early_night | :cliffhanger => story.certain_at(night, :ballots(:overall))
   }
 }
 

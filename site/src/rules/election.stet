@@ -63,7 +63,7 @@ pub fn Election.candidate(self, side: Side) -> Str {
   if side == :amber { @amber_name } else { @cyan_name }
 }
 
-// Each district is a race, and so is the whole election, which goes to whoever has most ballots.
+// Each district is a race, and so is the whole election.
 pub type Race = overall | district(Size)
 
 pub fn Race.includes(self, batch: Batch) -> Bool {
@@ -72,6 +72,22 @@ pub fn Race.includes(self, batch: Batch) -> Bool {
   match self {
     :overall => true
     :district(index) => batch.district == index
+  }
+}
+
+// What a race is won by: its own ballots, or the seats of all the districts.
+pub type Scoring = ballots(Race) | seats(List<Seats>)
+
+pub fn Election.scoring(self, race: Race) -> Scoring {
+  claim if race == :overall and @seats is some(seats) {
+    result == :seats(seats)
+  } else {
+    result == :ballots(race)
+  }
+
+  match (race, @seats) {
+    (:overall, some(seats)) => :seats(seats)
+    else => :ballots(race)
   }
 }
 

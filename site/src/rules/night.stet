@@ -1,7 +1,8 @@
 // A night is one order in which to count an election's batches. A moment of the night is the number
 // of batches that have been counted by then.
-import ./caller { Returns, call, can_become }
-import ./election { Batch, Race, max_batches, max_votes }
+import ./caller { Returns, Standing, can_become }
+import ./election { Batch, Race, Scoring, max_batches, max_votes }
+import ./seats { District, Seats, add_up }
 
 pub type Night { pub readonly cast: List<Batch>, pub readonly order: List<Batch> }
   // Every batch that was cast is counted exactly once.
@@ -57,6 +58,29 @@ pub fn Night.returns(self, race: Race, moment: Size) -> Returns {
 }
 
 pub fn Night.totals(self, race: Race) -> Returns { @returns(race, @end()) }
+
+pub fn Night.districts(self, seats: [Seats], moment: Size) -> List<District> {
+  require moment <= @order.size
+  claim result.size == seats.size
+  claim every at, district in result {
+    district.seats == seats[at] and district.returns == @returns(:district(at), moment)
+  }
+
+  List.filled_by(seats.size, at => {
+    District { seats: seats[at], returns: @returns(:district(at), moment) }
+  })
+}
+
+pub fn Night.standing(self, scoring: Scoring, moment: Size) -> Standing {
+  require moment <= @order.size
+
+  match scoring {
+    :ballots(race) => @returns(race, moment).standing()
+    :seats(seats) => add_up(@districts(seats, moment))
+  }
+}
+
+pub fn Night.outcome(self, scoring: Scoring) -> Standing { @standing(scoring, @end()) }
 
 fn amber_in(race: Race, batch: Batch) -> Int {
   if race.includes(batch) { batch.amber } else { 0 }
@@ -118,12 +142,20 @@ pub proof fn counting_only_moves_ballots(night: Night, race: Race, now: Size, la
   if now < later { counting_only_moves_ballots(night, race, now, later - 1) }
 }
 
-pub proof fn a_call_is_never_reversed(night: Night, race: Race, now: Size, later: Size) {
+pub proof fn counting_narrows_the_band(night: Night, scoring: Scoring, now: Size, later: Size) {
   require now <= later <= night.end()
-  require call(night.returns(race, now)) != :open
-  claim call(night.returns(race, later)) == call(night.returns(race, now))
 
-  counting_only_moves_ballots(night, race, now, later)
+  spec wide = night.standing(scoring, now)
+  spec narrow = night.standing(scoring, later)
+  claim wide.lowest <= narrow.lowest <= narrow.highest <= wide.highest
+}
+
+pub proof fn a_call_is_never_reversed(night: Night, scoring: Scoring, now: Size, later: Size) {
+  require now <= later <= night.end()
+  require night.standing(scoring, now).verdict() != :open
+  claim night.standing(scoring, later).verdict() == night.standing(scoring, now).verdict()
+
+  counting_narrows_the_band(night, scoring, now, later)
 }
 
 // The two margins that the class reads under the band never rule out the true result.
@@ -152,4 +184,9 @@ pub spec fn look_alike(one: Night, other: Night, moment: Size) -> Bool {
 pub proof fn uncounted_ballots_are_secret(one: Night, other: Night, race: Race, moment: Size) {
   require look_alike(one, other, moment)
   claim one.returns(race, moment) == other.returns(race, moment)
+}
+
+pub proof fn the_standing_is_no_spoiler(one: Night, other: Night, scoring: Scoring, moment: Size) {
+  require look_alike(one, other, moment)
+  claim one.standing(scoring, moment) == other.standing(scoring, moment)
 }

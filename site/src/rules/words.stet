@@ -84,9 +84,8 @@ pub fn possible(election: Election, count: Returns) -> Text {
     result == "Still possible: from {all_cyan} to {all_amber}"
   }
 
-  band = count.band(:amber)
-  lowest = margin(election, 2 * band.least - count.total())
-  highest = margin(election, 2 * band.most - count.total())
+  lowest = margin(election, count.standing().lowest)
+  highest = margin(election, count.standing().highest)
   if count.uncounted == 0 { return "Final result: {lowest}" }
   "Still possible: from {lowest} to {highest}"
 }
@@ -96,16 +95,16 @@ pub fn desk_call(election: Election, night: Night, race: Race, now: Size) -> Tex
   require now <= night.end()
 
   // Whatever the desk announces is how the race ends.
-  spec time = clock(story.certain_at(night, race))
+  spec time = clock(story.certain_at(night, :ballots(race)))
   claim result == match call(night.totals(race)) {
-    _ if now < story.certain_at(night, race) => "Too early to call"
+    _ if now < story.certain_at(night, :ballots(race)) => "Too early to call"
     :called(:amber) => "{election.amber_name}, at {time}"
     :called(:cyan) => "{election.cyan_name}, at {time}"
     else => "Tied, at {time}"
   }
 
-  proof story.a_race_stays_certain(night, race, now)
-  moment = story.called_by(night, race, now) else return "Too early to call"
+  proof story.a_race_stays_certain(night, :ballots(race), now)
+  moment = story.called_by(night, :ballots(race), now) else return "Too early to call"
   match call(night.returns(race, now)) {
     :called(side) => "{election.candidate(side)}, at {clock(moment)}"
     else => "Tied, at {clock(moment)}"

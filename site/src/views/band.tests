@@ -151,3 +151,22 @@ test "the word tie is beside the plot, level with its middle, and Certain at sti
     }
   }
 }
+
+test "a band in seats has the margins at its edges, and its line follows the lead in seats won" {
+  set_time_limit(2m)
+  tab = open_with(Work { election: Election { ..small_election(), seats: [3, 1] } })
+  tab.click("Hang on the line")
+
+  // After two batches Cyd has South's seat, so it can end from Cyd by 4 to Ann by 2. On a scale of
+  // 4 seats each way, those are at 0% and 75%, and Cyd's lead is at 37.5%.
+  for canvas in [chart, ".print .band canvas"] {
+    expect tints(tab, canvas, 0.3, [79.0, 71.0, 4.0]) == "paper band band"
+    expect color_in(tab, canvas, 0.3, 0.625).b < 90
+  }
+
+  // The third gives North to Ann, so both ends and the line are at Ann by 2.
+  tab.click("Skip to the end")
+  expect tints(tab, chart, 0.9, [79.0, 71.0, 4.0]) == "paper paper paper"
+  expect color_in(tab, chart, 0.9, 0.25).r < 60
+  expect text_of(tab, ".certain") == "Certain at 8:45 pm | Certain at 8:45 pm"
+}

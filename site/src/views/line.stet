@@ -55,11 +55,13 @@ pub view HangButton() {
 
 view HungPrint(print: Print) {
   live night = Night(darkroom.election.batches, print.order)
+  live scoring = darkroom.election.scoring(:overall)
   live totals = @night.totals(:overall)
   live chart = Chart {
-    timeline: story.timeline(@night, :overall),
+    scoring: @scoring,
+    timeline: story.timeline(@night, @scoring),
     moment: @night.end(),
-    certain_at: story.certain_at(@night, :overall),
+    certain_at: story.certain_at(@night, @scoring),
   }
 
   <article class="print" class.in-tray={darkroom.is_in_tray(print)}>
@@ -74,10 +76,12 @@ view HungPrint(print: Print) {
         <div class="leads">
           <dt>"Biggest leads"</dt>
           for side in Side.all {
-            <Figure side={side} number={story.biggest_lead(@night, side)}/>
+            <Figure side={side} number={story.biggest_lead(@night, @scoring, side)}/>
           }
         </div>
-        <div class="changes"><dt>"Lead changes"</dt><dd>{story.lead_changes(@night)}</dd></div>
+        <div class="changes">
+          <dt>"Lead changes"</dt><dd>{story.lead_changes(@night, @scoring)}</dd>
+        </div>
         <div class="final">
           <dt>"Final count"</dt>
           for side in Side.all { <Figure side={side} number={@totals.votes(side)}/> }

@@ -7,11 +7,13 @@ import ../state/playback
 import ./band { Band }
 
 pub view Scoreboard() {
+  live scoring = darkroom.election.scoring(playback.race)
   live returns = darkroom.night.returns(playback.race, playback.moment)
   live chart = Chart {
-    timeline: story.timeline(darkroom.night, playback.race),
+    scoring: @scoring,
+    timeline: story.timeline(darkroom.night, @scoring),
     moment: playback.moment,
-    certain_at: story.called_by(darkroom.night, playback.race, playback.moment),
+    certain_at: story.called_by(darkroom.night, @scoring, playback.moment),
     shows_future: not darkroom.is_sealed,
   }
 
