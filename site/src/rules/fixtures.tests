@@ -1,4 +1,6 @@
-import ./election { Batch, Election, Kind, max_batches }
+import ./election { Batch, Election, Kind, Votes, max_batches }
+import ./sample { sample }
+import ./seats { Seats }
 
 // This is small enough to work out by hand. Ann wins by 270 to 230. She takes North by 190 to 110,
 // and loses South by 80 to 120.
@@ -17,6 +19,23 @@ pub fn small_election() -> Election {
       Batch { id: 5, district: 0, kind: :mail, amber: 10, cyan: 10 },
     ],
   }
+}
+
+// Marigold wins by 5 seats to 3.
+pub fn one_seat_each() -> Election { Election { ..sample, seats: [1, 1, 1, 1, 1, 1, 1, 1] } }
+
+// Indigo's three districts have 7 of the 12 seats, so Indigo wins with fewer ballots.
+pub fn weighted_sample() -> Election { Election { ..sample, seats: [1, 3, 2, 1, 1, 2, 1, 1] } }
+
+// North and South have this many seats each. A batch is its district, and then Ann's and Cyd's
+// ballots.
+pub fn north_and_south(seats: Seats, counted: [(Size, Votes, Votes)]) -> Election {
+  batches = List.filled_by(counted.size, id => {
+    (district, amber, cyan) = counted[id]
+    Batch { id, district, kind: :town, amber, cyan }
+  })
+
+  Election { ..small_election(), batches, seats: [seats, seats] }
 }
 
 // Generated batches are tiny, so that ties and leads that just equal what's left come up often.

@@ -1,6 +1,6 @@
 // How the page puts the count into words.
-import ./caller { Returns, call }
-import ./election { Election, Race }
+import ./caller { Returns, Standing, call }
+import ./election { Election, Race, Scoring }
 import ./night { Night }
 import ./story
 
@@ -14,37 +14,49 @@ pub fn clock(moment: Size) -> Text {
   "{(hour + 11) % 12 + 1}:{(minute % 60).zero_pad(2)} {half}"
 }
 
-pub fn margin(election: Election, amber_lead: Int) -> Text {
+// A number of seats is said to be that, and a number of ballots is left bare.
+pub fn amount(scoring: Scoring, number: Int) -> Text {
+  claim never panics
+  claim result == match scoring {
+    :ballots(_) => number.with_commas()
+    :seats(_) if number == 1 => "1 seat"
+    :seats(_) => "{number.with_commas()} seats"
+  }
+
+  if scoring is :seats(_) { number.with_noun("seat") } else { number.with_commas() }
+}
+
+pub fn margin(election: Election, scoring: Scoring, amber_lead: Int) -> Text {
   require amber_lead > Int.min_value()
   claim never panics
   claim if amber_lead > 0 {
-    result == "{election.amber_name} by {amber_lead.with_commas()}"
+    result == "{election.amber_name} by {amount(scoring, amber_lead)}"
   }
 
   claim if amber_lead < 0 {
-    result == "{election.cyan_name} by {amber_lead.abs().with_commas()}"
+    result == "{election.cyan_name} by {amount(scoring, amber_lead.abs())}"
   }
 
   claim if amber_lead == 0 { result == "a tie" }
 
   if amber_lead == 0 { return "a tie" }
   leader = election.candidate(if amber_lead > 0 { :amber } else { :cyan })
-  "{leader} by {amber_lead.abs().with_commas()}"
+  "{leader} by {amount(scoring, amber_lead.abs())}"
 }
 
-pub fn headline(election: Election, count: Returns) -> Text {
-  spec verdict = call(count)
+pub fn headline(election: Election, standing: Standing, count: Returns) -> Text {
+  spec verdict = standing.verdict()
   claim result == match verdict {
     :called(:amber) => "{election.amber_name} wins"
     :called(:cyan) => "{election.cyan_name} wins"
     :tied => "It's a tie"
-    :open if count.amber > count.cyan => "{election.amber_name} leads, for now"
-    :open if count.cyan > count.amber => "{election.cyan_name} leads, for now"
-    :open if count.amber == 0 => "Nothing counted yet"
+    :open if standing.amber > standing.cyan => "{election.amber_name} leads, for now"
+    :open if standing.cyan > standing.amber => "{election.cyan_name} leads, for now"
+    :open if count.amber == 0 and count.cyan == 0 => "Nothing counted yet"
     :open => "Level, for now"
   }
 
-  match (call(count), count.leader()) {
+  match (standing.verdict(), standing.leader()) {
     (:called(side), _) => "{election.candidate(side)} wins"
     (:tied, _) => "It's a tie"
     (:open, some(side)) => "{election.candidate(side)} leads, for now"
@@ -73,20 +85,51 @@ pub fn reason(count: Returns) -> Text {
   "Called: a lead of {lead} exceeds {uncounted} uncounted."
 }
 
+// The comparison that the caller makes in seats. It isn't with all the undecided ones, since some
+// may be out of reach of the candidate who's behind.
+pub fn reason_in_seats(election: Election, seats: Standing, count: Returns) -> Text {
+  if count.uncounted == 0 {
+    return "Every ballot is counted. {result_in_seats(election, seats, count)}"
+  }
+
+  if seats.verdict() == :tied {
+    return "Tied: each candidate has {seats.amber.with_noun("seat")}, and none is undecided."
+  }
+
+  side = seats.leader()
+    else return "No call: neither leads in seats, with {seats.undecided.with_commas()} undecided."
+
+  lead = seats.lead(side).with_noun("seat")
+  worst = if side == :amber { seats.lowest } else { -seats.highest }
+  in_reach = (seats.lead(side) - worst).with_commas()
+  threat = "the {in_reach} that {election.candidate(side.rival())} could still win"
+  if seats.verdict() == :open { return "No call: a lead of {lead} doesn't exceed {threat}." }
+  "Called: a lead of {lead} exceeds {threat}."
+}
+
+fn result_in_seats(election: Election, seats: Standing, count: Returns) -> Text {
+  side = seats.leader() else return "Each candidate has {seats.amber.with_noun("seat")}."
+  score = "{seats.won(side).with_noun("seat")} to {seats.won(side.rival()).with_commas()}"
+  if count.lead(side) < 0 {
+    return "{election.candidate(side)} won with fewer ballots, by {score}."
+  }
+
+  "{election.candidate(side)} won by {score}."
+}
+
 // The two ends of the band.
-pub fn possible(election: Election, count: Returns) -> Text {
-  // These are the margins if every uncounted ballot goes one way, and then the other.
-  spec all_cyan = margin(election, count.amber - (count.cyan + count.uncounted))
-  spec all_amber = margin(election, (count.amber + count.uncounted) - count.cyan)
-  claim if count.uncounted == 0 {
+pub fn possible(election: Election, scoring: Scoring, standing: Standing) -> Text {
+  spec all_cyan = margin(election, scoring, standing.lowest)
+  spec all_amber = margin(election, scoring, standing.highest)
+  claim if standing.lowest == standing.highest {
     result == "Final result: {all_amber}"
   } else {
     result == "Still possible: from {all_cyan} to {all_amber}"
   }
 
-  lowest = margin(election, count.standing().lowest)
-  highest = margin(election, count.standing().highest)
-  if count.uncounted == 0 { return "Final result: {lowest}" }
+  lowest = margin(election, scoring, standing.lowest)
+  highest = margin(election, scoring, standing.highest)
+  if standing.lowest == standing.highest { return "Final result: {lowest}" }
   "Still possible: from {lowest} to {highest}"
 }
 

@@ -1,5 +1,5 @@
 import ../picture/paint_band { Chart }
-import ../rules/caller { Returns, Side }
+import ../rules/caller { Side, Standing }
 import ../rules/story
 import ../rules/words
 import ../state/darkroom
@@ -8,6 +8,8 @@ import ./band { Band }
 
 pub view Scoreboard() {
   live scoring = darkroom.election.scoring(playback.race)
+  live is_by_seats = @scoring is :seats(_)
+  live standing = darkroom.night.standing(@scoring, playback.moment)
   live returns = darkroom.night.returns(playback.race, playback.moment)
   live chart = Chart {
     scoring: @scoring,
@@ -31,20 +33,32 @@ pub view Scoreboard() {
       }
     </header>
     <div>
-      <h2 class="headline" aria-live="polite">{words.headline(darkroom.election, @returns)}</h2>
-      <p class="reason">{words.reason(@returns)}</p>
+      <h2 class="headline" aria-live="polite">
+        {words.headline(darkroom.election, @standing, @returns)}
+      </h2>
+      <p class="reason">
+        if @is_by_seats {
+          {words.reason_in_seats(darkroom.election, @standing, @returns)}
+        } else {
+          {words.reason(@returns)}
+        }
+      </p>
     </div>
+    if @is_by_seats {
+      <h3>"Seats"</h3>
+      <SeatTallies seats={@standing}/>
+      <h3>"Ballots"</h3>
+    }
     <dl class="tallies">
-      <Tally side={:amber} returns={@returns}/>
-      <Tally side={:cyan} returns={@returns}/>
+      for side in Side.all { <Tally side={side} number={@returns.votes(side)}/> }
       <div><dt>"Uncounted"</dt><dd>{@returns.uncounted.with_commas()}</dd></div>
     </dl>
     <figure>
       <div class="paper"><Band chart={@chart}/></div>
       <figcaption>
-        <p class="possible">{words.possible(darkroom.election, @returns)}</p>
+        <p class="possible">{words.possible(darkroom.election, @scoring, @standing)}</p>
         <p class="share">
-          "How the counted ballots are split"
+          if @is_by_seats { "The lead in seats won" } else { "How the counted ballots are split" }
           if not darkroom.is_sealed and not playback.is_over { " (dotted: still to come)" }
         </p>
       </figcaption>
@@ -52,9 +66,19 @@ pub view Scoreboard() {
   </section>
 }
 
-view Tally(side: Side, returns: Returns) {
+view SeatTallies(seats: Standing) {
+  <dl class="seats">
+    for side in Side.all { <Tally side={side} number={seats.won(side)}/> }
+    <div><dt>"Undecided"</dt><dd>{seats.undecided.with_commas()}</dd></div>
+    if seats.nobody > 0 {
+      <div><dt>"Nobody"</dt><dd>{seats.nobody.with_commas()}</dd></div>
+    }
+  </dl>
+}
+
+view Tally(side: Side, number: Int) {
   <div class="{side.name}">
     <dt>{darkroom.election.candidate(side)}</dt>
-    <dd>{returns.votes(side).with_commas()}</dd>
+    <dd>{number.with_commas()}</dd>
   </div>
 }
