@@ -1,8 +1,12 @@
 import test_tabs { css, open_tab, wait }
 import ./rules/election { Batch, Election, Kind, max_batches, max_districts, max_votes }
-import ./rules/sample { first_work }
+import ./rules/fixtures { one_seat_each }
+import ./rules/sample { first_work, sample }
+import ./rules/seats { Seats }
 import ./rules/work { Print, Work }
-import ./views/visit { expect_readable_print, open_small, open_with, tallies, text_of }
+import ./views/visit {
+  expect_readable_print, open_small, open_with, seat_tallies, tallies, text_of,
+}
 
 with test_tabs
 
@@ -61,6 +65,41 @@ test "a print's caption is clear of its peg, and the candidates' names head its 
   for width in [360, 640, 1280] {
     tab.resize(width, 740)
     expect_readable_print(tab, work.election)
+  }
+}
+
+test "the page's explanations describe the rule in force" {
+  set_time_limit(2m)
+  is_by_seats = each(false, true)
+  tab = open_with(Work { election: if is_by_seats { one_seat_each() } else { sample } })
+  expect tab.has_text(css("footer.columns"), "whoever has the most seats") == is_by_seats
+  expect tab.has_text(css("footer.columns"), "whoever has the most ballots") != is_by_seats
+  expect tab.screen().lower_ascii().contains("seat") == is_by_seats
+}
+
+test "twelve districts of 99 seats fit a phone and a projector, however they end" {
+  set_time_limit(5m)
+  var work = largest_work()
+  work.election.seats = List.filled(max_districts, Seats(99))
+
+  // Only the first district has a winner, unless every batch is given to one candidate.
+  is_swept = each(false, true)
+  if is_swept {
+    work.election.batches = work.election.batches.map(batch => Batch { ..batch, cyan: 999_998 })
+  }
+
+  tab = open_with(work)
+  tab.set_reduced_motion(true)
+  ending = if is_swept { "1,188 | 0 | 0" } else { "99 | 0 | 0 | 1,089" }
+  for (step, shown) in [("Back to the start", "0 | 0 | 1,188"), ("Skip to the end", ending)] {
+    tab.click(step)
+    expect seat_tallies(tab) == shown
+    for width in [360, 616, 900, 1280] {
+      tab.resize(width, 740)
+      expect_readable_print(tab, work.election)
+      parts = [".seats *", ".reason", ".possible", ".challenges li"]
+      expect parts.filter(part => tab.overflows_horizontally(css(part))).join(", ") == ""
+    }
   }
 }
 

@@ -8,6 +8,7 @@ import ../state/playback
 data Row {
   index: Int,
   name: Text,
+  seats: Int?,
   amber: Int,
   cyan: Int,
   lead: Int,
@@ -24,6 +25,7 @@ fn row_for(district: Size) -> Row {
   Row {
     index: district,
     name: darkroom.election.districts[district],
+    seats: darkroom.election.seats.map(seats => seats[district]),
     amber: returns.amber,
     cyan: returns.cyan,
     lead: returns.lead(:amber).abs(),
@@ -37,25 +39,30 @@ pub view DistrictTable() {
   live rows = List.filled_by(darkroom.election.districts.size, district => row_for(district))
   live columns = [
     column("name", "District"),
+    column("seats", "Seats", numeric: true),
     column("amber", darkroom.election.amber_name, numeric: true),
     column("cyan", darkroom.election.cyan_name, numeric: true),
     column("lead", "Lead", numeric: true),
     column("uncounted", "Uncounted", numeric: true),
     column("call", "Call", sortable: false),
-  ]
+  ].filter(shown => shown.field != "seats" or darkroom.election.seats is not none)
   live table = data_table.table(@rows, row => "{row.index}", @columns)
 
   <section aria-labelledby="desk-title">
     <header class="section-head">
       <hgroup>
         <h2 id="desk-title">"The caller's desk at {words.clock(playback.moment)}"</h2>
-        <p>"A district is called only when its lead exceeds all its uncounted ballots."</p>
+        <p>
+          "A district is called only when its lead exceeds all its uncounted ballots."
+          if darkroom.election.seats is not none { " Its winner then takes all its seats." }
+        </p>
       </hgroup>
     </header>
     <data_table.Table table={@table} label="Districts">
       view cell(row, field) {
         match field {
           "name" => "{row.name}"
+          "seats" => if row.seats is some(seats) { "{seats}" }
           "amber" => "{row.amber.with_commas()}"
           "cyan" => "{row.cyan.with_commas()}"
           "lead" => "{row.lead.with_commas()}"

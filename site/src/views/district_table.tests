@@ -1,4 +1,5 @@
-import test_tabs
+import json
+import test_tabs { role }
 import ../rules/election { Batch, Election }
 import ../rules/fixtures { small_election }
 import ../rules/work { Work }
@@ -24,4 +25,18 @@ test "a lead that just equals what's left isn't called, and here ends in a tie" 
   expect text_of(tab, ".headline, .call") == "Ann leads, for now | Too early to call"
   tab.click("Next batch")
   expect text_of(tab, ".headline, .call") == "It's a tie | Tied, at 8:30 pm"
+}
+
+test "the desk gives each district's seats, and only while the election has them" {
+  set_time_limit(2m)
+  tab = open_with(Work { election: Election { ..small_election(), seats: [12, 3] } })
+  expect text_of(tab, "th") == "District | Seats | Ann | Cyd | Lead | Uncounted | Call"
+  expect text_of(tab, "tbody tr:nth-child(1) td")
+    == "North | 12 | 20 | 60 | 40 | 220 | Too early to call"
+  tab.click(role(:button, "Seats"))
+  expect text_of(tab, "tbody td:nth-child(-n + 2)") == "South | 3 | North | 12"
+
+  tab.store(:local, "darkroom", json.encode(Work { election: small_election() }))
+  expect text_of(tab, "th") == "District | Ann | Cyd | Lead | Uncounted | Call"
+  expect text_of(tab, "tbody td:nth-child(-n + 2)") == "North | 20 | South | 10"
 }

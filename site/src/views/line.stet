@@ -56,6 +56,7 @@ pub view HangButton() {
 view HungPrint(print: Print) {
   live night = Night(darkroom.election.batches, print.order)
   live scoring = darkroom.election.scoring(:overall)
+  live outcome = @night.outcome(@scoring)
   live totals = @night.totals(:overall)
   live chart = Chart {
     scoring: @scoring,
@@ -76,7 +77,10 @@ view HungPrint(print: Print) {
         <div class="leads">
           <dt>"Biggest leads"</dt>
           for side in Side.all {
-            <Figure side={side} number={story.biggest_lead(@night, @scoring, side)}/>
+            <Figure
+              side={side}
+              amount={words.amount(@scoring, story.biggest_lead(@night, @scoring, side))}
+            />
           }
         </div>
         <div class="changes">
@@ -84,8 +88,18 @@ view HungPrint(print: Print) {
         </div>
         <div class="final">
           <dt>"Final count"</dt>
-          for side in Side.all { <Figure side={side} number={@totals.votes(side)}/> }
+          for side in Side.all {
+            <Figure side={side} amount={words.amount(@scoring, @outcome.won(side))}/>
+          }
         </div>
+        if @scoring is :seats(_) {
+          <div class="ballots">
+            <dt>"Ballots"</dt>
+            for side in Side.all {
+              <Figure side={side} amount={@totals.votes(side).with_commas()}/>
+            }
+          </div>
+        }
       </dl>
     </div>
     <footer>
@@ -125,8 +139,8 @@ view Title(print: Print) {
   />
 }
 
-view Figure(side: Side, number: Int) {
-  <dd class="{side.name}" title={darkroom.election.candidate(side)}>{number.with_commas()}</dd>
+view Figure(side: Side, amount: Str) {
+  <dd class="{side.name}" title={darkroom.election.candidate(side)}>{amount}</dd>
 }
 
 // Every night ends with the same map, so a print shows it partway through.

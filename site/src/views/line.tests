@@ -1,6 +1,7 @@
 import json
 import test_tabs { BrowserTab, css, open_tab }
-import ../rules/fixtures { small_election }
+import ../rules/fixtures { north_and_south, one_seat_each, small_election, weighted_sample }
+import ../rules/sample { first_work }
 import ../rules/work { Work, max_prints }
 import ./visit { color_in, film, hue, open_small, open_with, text_of }
 import ../picture/island { Island, map_height }
@@ -144,4 +145,28 @@ test "a title is saved at every key, and Undo takes back one visit to it" {
   expect tab.count(css(".print")) == 0
   for _ in 0..3 { tab.click("Redo") }
   expect tab.value(field) == "Comebacks 2!"
+}
+
+test "the prints of an election by seats are in seats, and end with both seats and ballots" {
+  set_time_limit(2m)
+  tab = open_with(Work { ..first_work(), election: one_seat_each() })
+  expect text_of(tab, ".print .certain") == "Certain at 2:00 am | Certain at 2:00 am"
+  expect text_of(tab, "#print-1 dd")
+    == "3 seats | 0 seats | 0 | 5 seats | 3 seats | 30,638 | 25,426"
+  expect text_of(tab, "#print-2 dd")
+    == "2 seats | 3 seats | 1 | 5 seats | 3 seats | 30,638 | 25,426"
+
+  tab.store(:local, "darkroom", json.encode(Work { ..first_work(), election: weighted_sample() }))
+  expect text_of(tab, ".print .certain") == "Certain at 1:45 am | Certain at 12:45 am"
+  expect text_of(tab, ".final dd") == "5 seats | 7 seats | 5 seats | 7 seats"
+}
+
+test "the print of a tie in seats is certain before its last ballots" {
+  set_time_limit(2m)
+  election = north_and_south(2, [(0, 90, 0), (1, 0, 50), (0, 5, 5), (1, 5, 5)])
+  tab = open_with(Work { election })
+  tab.click(css(".label", text: "South"))
+  tab.click("Hang on the line")
+  expect text_of(tab, ".print .certain, .final dd, .ballots dd")
+    == "Certain at 8:30 pm | 2 seats | 2 seats | 100 | 60"
 }

@@ -1,7 +1,7 @@
 import test_tabs { BrowserTab, css }
 import ../rules/fixtures { north_and_south, one_seat_each, weighted_sample }
 import ../rules/work { Work }
-import ./visit { open_with, seats, tallies, text_of }
+import ./visit { open_with, seat_tallies, tallies, text_of }
 
 with test_tabs
 
@@ -25,11 +25,11 @@ test "with one seat each, the sample's headline follows the seats and not the ba
   expect text_of(tab, ".share") == "The lead in seats won (dotted: still to come)"
 
   go_to(tab, 20, "1:00 am")
-  expect tallies(tab) == "24,200 | 23,015 | 8,849" and seats(tab) == "1 | 3 | 4"
+  expect tallies(tab) == "24,200 | 23,015 | 8,849" and seat_tallies(tab) == "1 | 3 | 4"
   expect verdict(tab) == "Indigo leads, for now"
 
   go_to(tab, 23, "1:45 am")
-  expect seats(tab) == "4 | 3 | 1" and verdict(tab) == "Marigold leads, for now"
+  expect seat_tallies(tab) == "4 | 3 | 1" and verdict(tab) == "Marigold leads, for now"
   expect text_of(tab, ".possible") == "Still possible: from a tie to Marigold by 2 seats"
 
   go_to(tab, 24, "2:00 am")
@@ -42,11 +42,11 @@ test "a winner by seats is called early, and only at the end is said to have few
   set_time_limit(2m)
   tab = open_with(Work { election: weighted_sample() })
   go_to(tab, 17, "12:15 am")
-  expect seats(tab) == "0 | 5 | 7" and verdict(tab) == "Indigo leads, for now"
+  expect seat_tallies(tab) == "0 | 5 | 7" and verdict(tab) == "Indigo leads, for now"
 
   go_to(tab, 18, "12:30 am")
   expect verdict(tab) == "Indigo wins | Certain at 12:30 am"
-  expect seats(tab) == "0 | 7 | 5" and tallies(tab).ends_with(" | 18,553")
+  expect seat_tallies(tab) == "0 | 7 | 5" and tallies(tab).ends_with(" | 18,553")
   expect text_of(tab, ".possible") == "Still possible: from Indigo by 12 seats to Indigo by 2 seats"
   expect text_of(tab, ".reason")
     == "Called: a lead of 7 seats exceeds the 5 that Marigold could still win."
@@ -54,7 +54,7 @@ test "a winner by seats is called early, and only at the end is said to have few
   go_to(tab, 23, "1:45 am")
   expect not tab.has_text(css("body"), "fewer ballots")
   go_to(tab, 24, "2:00 am")
-  expect seats(tab) == "5 | 7 | 0"
+  expect seat_tallies(tab) == "5 | 7 | 0"
   expect text_of(tab, ".reason")
     == "Every ballot is counted. Indigo won with fewer ballots, by 7 seats to 5."
 }
@@ -67,7 +67,7 @@ test "an election is called while a district that can at worst be tied is still 
 
   go_to(tab, 2, "8:30 pm")
   expect text_of(tab, ".call") == "Ann, at 8:15 pm | Too early to call"
-  expect seats(tab) == "3 | 0 | 3" and verdict(tab) == "Ann wins | Certain at 8:30 pm"
+  expect seat_tallies(tab) == "3 | 0 | 3" and verdict(tab) == "Ann wins | Certain at 8:30 pm"
   expect text_of(tab, ".possible") == "Still possible: from Ann by 3 seats to Ann by 6 seats"
   expect text_of(tab, ".reason")
     == "Called: a lead of 3 seats exceeds the 0 that Cyd could still win."
@@ -83,7 +83,7 @@ test "one more uncounted ballot holds that call back, and equal seats are a tie"
   expect verdict(tab) == "Ann leads, for now"
   go_to(tab, 3, "8:45 pm")
   expect verdict(tab) == "It's a tie | Certain at 8:45 pm"
-  expect seats(tab) == "3 | 3 | 0" and tallies(tab) == "90 | 71 | 0"
+  expect seat_tallies(tab) == "3 | 3 | 0" and tallies(tab) == "90 | 71 | 0"
   expect text_of(tab, ".reason") == "Every ballot is counted. Each candidate has 3 seats."
 }
 
@@ -100,7 +100,7 @@ test "a district that's watched shows just what it does under Most ballots" {
   set_time_limit(2m)
   tab = open_with(Work { election: weighted_sample() })
   tab.click(css(".label", text: "Shutterby"))
-  expect tallies(tab) == "1,581 | 2,923 | 997" and seats(tab) == ""
+  expect tallies(tab) == "1,581 | 2,923 | 997" and seat_tallies(tab) == ""
   expect text_of(tab, ".reason, .possible, .share")
     == [
       "Called: a lead of 1,342 exceeds 997 uncounted.",
@@ -108,5 +108,5 @@ test "a district that's watched shows just what it does under Most ballots" {
       "How the counted ballots are split (dotted: still to come)",
     ].join(" | ")
   tab.click("Watch all districts")
-  expect seats(tab) == "0 | 5 | 7"
+  expect seat_tallies(tab) == "0 | 5 | 7"
 }

@@ -30,7 +30,7 @@ pub fn link_to(election: Election, order: [Int], is_sealed: Bool = false) -> Tex
 
 pub fn text_of(tab: BrowserTab, selector: Str) -> Text { tab.texts(css(selector)).join(" | ") }
 pub fn tallies(tab: BrowserTab) -> Text { text_of(tab, ".tallies dd") }
-pub fn seats(tab: BrowserTab) -> Text { text_of(tab, ".seats dd") }
+pub fn seat_tallies(tab: BrowserTab) -> Text { text_of(tab, ".seats dd") }
 
 // The color at a point that's given in fractions of a canvas's width and height.
 pub fn color_in(tab: BrowserTab, canvas: Str, across: F64, down: F64) -> TestColor {
