@@ -1,15 +1,19 @@
 import random
-import ./fixtures { Few, Sketch, batches_from, small_election }
+import ./fixtures { Few, Sketch, batches_from, small_election, weighted_sample }
+import ./seats { Seats }
+
+const by_ballots = Scoring.ballots(:overall)
 
 test "only a seesaw's solution can be beaten" (sketches: List<Sketch>, seed: u16) {
   as_cast = Night(batches_from(sketches[..min(sketches.size, 8)]), [])
   var ids = as_cast.ids(), rng = random.new(seed)
   rng.shuffle(edit ids)
   for stunt in Stunt.all {
-    best = stunt.score(Night(solve(stunt, as_cast), []))
-    score = stunt.score(Night(as_cast.cast, ids))
+    best = stunt.score(Night(solve(stunt, as_cast, by_ballots), []), by_ballots)
+    score = stunt.score(Night(as_cast.cast, ids), by_ballots)
     match stunt {
-      :seesaw => expect solve(stunt, as_cast).sorted_by(batch => batch.id) == as_cast.cast
+      :seesaw =>
+        expect solve(stunt, as_cast, by_ballots).sorted_by(batch => batch.id) == as_cast.cast
       :early_night => expect best <= score
       else => expect best >= score
     }
@@ -26,7 +30,8 @@ test "a tie is certain sooner if an empty batch is counted last" {
   votes: List<(Few, Few)> = [(0, 0), (1, 0), (0, 1)]
   sketches = votes.map(((amber, cyan)) => Sketch { district: 0, kind: :town, amber, cyan })
   night = Night(batches_from(sketches), [])
-  expect Stunt.early_night.score(Night(solve(:early_night, night), [])) == 2
+  solved = Night(solve(:early_night, night, by_ballots), [])
+  expect Stunt.early_night.score(solved, by_ballots) == 2
 }
 
 test "a seesaw is offered even if the two closest batches cancel out" {
@@ -52,9 +57,46 @@ test "a trick shot is offered just when some order can do it" (sketches: List<Sk
   election = Election { ..small_election(), districts: ["A", "B", "C", "D", "E"], batches }
   nights = every_order(batches.map(batch => batch.id)).map(ids => Night(batches, ids))
   possible = Stunt.all.filter(stunt => match stunt {
-    :early_night | :cliffhanger => nights.any(night => stunt.score(night) != stunt.score(nights[0]))
-    else => nights.any(night => stunt.score(night) > 0)
+    :early_night | :cliffhanger =>
+      nights.any(night => stunt.score(night, by_ballots) != stunt.score(nights[0], by_ballots))
+    else => nights.any(night => stunt.score(night, by_ballots) > 0)
   })
 
   expect challenges_for(election).map(challenge => challenge.stunt) == possible
+}
+
+test "in seats, each goal is the best of every order, and is offered just when it has a point" (
+  sketches: List<Sketch>,
+  weights: [Few; 5],
+) {
+  set_time_limit(5m)
+  var batches = batches_from(sketches).filter(batch => batch.size() > 0)
+  batches.truncate(5)
+  if batches.is_empty() { return }
+
+  seats: List<Seats> = weights.map(weight => Seats(weight + 1))
+  election = Election { ..small_election(), districts: ["A", "B", "C", "D", "E"], batches, seats }
+  nights = every_order(batches.map(batch => batch.id)).map(ids => Night(batches, ids))
+  offered = challenges_for(election)
+  for stunt in Stunt.all {
+    scores = nights.map(night => stunt.score(night, :seats(seats))).sorted()
+    (least, most) = (scores[0], scores[scores.size - 1])
+    challenge = offered.first_where(it => it.stunt == stunt)
+    expect (challenge is not none)
+      == if stunt is :early_night | :cliffhanger { least < most } else { most > 0 }
+
+    if challenge is some(set) {
+      expect set.is_met(Night(batches, set.solution))
+      if stunt != :seesaw {
+        expect set.goal == if stunt == :early_night { least } else { most }
+      }
+    }
+  }
+}
+
+test "a landslide is for the winner of the seats, who may have fewer ballots" {
+  briefs = challenges_for(weighted_sample()).map(challenge => challenge.brief(weighted_sample()))
+  expect briefs[..2]
+    == ["Put Indigo 7 seats ahead.", "Put Marigold 5 seats ahead, and watch it melt."]
+  expect briefs[3] == "Make the result certain by 9:30 pm."
 }

@@ -12,7 +12,13 @@ pub view ChallengeList() {
       </hgroup>
     </header>
     if darkroom.challenges.is_empty() {
-      <p class="muted">"Every batch is evenly split, so there's no trick to play."</p>
+      <p class="muted">
+        if darkroom.election.seats is none {
+          "Every batch is evenly split, so there's no trick to play."
+        } else {
+          "Every district is tied, so there's no trick to play."
+        }
+      </p>
     }
     <ul class="challenges">
       for challenge in darkroom.challenges { <Card challenge={challenge}/> }
@@ -28,7 +34,9 @@ view Card(challenge: Challenge) {
     <h3>{stunt.title}</h3>
     if @is_met { <span class="done"><Icon name={icons.check}/>"Done"</span> }
     <p class="brief">{challenge.brief(darkroom.election)}</p>
-    <p class="score">"This order: {stunt.describe(stunt.score(darkroom.night))}"</p>
+    <p class="score">
+      "This order: {challenge.describe(stunt.score(darkroom.night, challenge.scoring))}"
+    </p>
     <button
       class="small"
       aria-label="Show me: {stunt.title}"

@@ -1,5 +1,7 @@
 import test_tabs { css }
-import ./visit { open_small, text_of }
+import ../rules/fixtures { north_and_south, one_seat_each }
+import ../rules/work { Work }
+import ./visit { open_small, open_with, text_of }
 
 with test_tabs
 
@@ -25,4 +27,33 @@ test "Show me meets the challenge, and counts from the start" {
     expect text_of(tab, ".met h3").contains(title)
     expect text_of(tab, ".clock") == "8:00 pm" and tab.is_visible("Pause")
   }
+}
+
+test "under Most seats the challenges are in seats, and Show me meets each" {
+  set_time_limit(2m)
+  tab = open_with(Work { election: one_seat_each() })
+  expect tab.texts(css(".brief")) == [
+    "Put Marigold 5 seats ahead.",
+    "Put Indigo 3 seats ahead, and watch it melt.",
+    "Make the lead change hands 3 times.",
+    "Make the result certain by 11:15 pm.",
+    "Keep the result in doubt until 2:00 am.",
+  ]
+  expect text_of(tab, ".score").replace("This order: ", "")
+    == "2 seats ahead | 3 seats ahead | 1 time | 2:00 am | 2:00 am"
+
+  for (title, score) in [
+    ("Landslide", "5 seats ahead"), ("Comeback", "3 seats ahead"), ("Seesaw", "3 times"),
+    ("Early night", "11:15 pm"), ("Cliffhanger", "2:00 am"),
+  ] {
+    tab.click("Show me: {title}")
+    expect text_of(tab, ".met h3").contains(title)
+    expect tab.texts(css(".met .score")).has("This order: {score}")
+  }
+}
+
+test "no challenge is offered if every district's seats go to nobody" {
+  tab = open_with(Work { election: north_and_south(2, [(0, 9, 1), (0, 1, 9), (1, 4, 4)]) })
+  expect tab.count(css(".brief")) == 0
+  expect tab.is_visible("Every district is tied, so there's no trick to play.")
 }
