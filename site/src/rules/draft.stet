@@ -4,14 +4,28 @@ import ./caller { Side }
 import ./election {
   Batch, Election, Kind, Name, Votes, max_batches_per_district, max_districts, max_name_length,
 }
+import ./seats { Seats, max_seats }
+
+pub table WonBy | label: Str {
+  ballots       | "Most ballots"
+  seats         | "Most seats"
+}
 
 pub data DraftBatch { key id: Int, kind: Kind, amber: Votes? = none, cyan: Votes? = none }
-pub data DraftDistrict { key id: Int, name: Text = "", batches: List<DraftBatch> = [] }
+
+pub data DraftDistrict {
+  key id: Int,
+  name: Text = "",
+  // This is kept as typed, so that the form can refuse it with advice that names the district.
+  seats: Text = "1",
+  batches: List<DraftBatch> = [],
+}
 
 pub data Draft {
   place: Text = "",
   amber_name: Text = "",
   cyan_name: Text = "",
+  won_by: WonBy = :ballots,
   map_seed: u16,
   districts: List<DraftDistrict> = [],
   // A new batch mustn't take the id of a removed one, or it would take its place in the order too.
@@ -33,6 +47,11 @@ pub fn Draft.new(election: Election) -> Draft {
   for name in election.districts {
     id = draft.fresh_id()
     draft.districts.push(DraftDistrict { id, name })
+  }
+
+  if election.seats is some(seats) {
+    draft.won_by = :seats
+    for at, number in seats { draft.districts[at].seats = "{number}" }
   }
 
   for batch in election.batches.sorted_by(it => Int(it.kind)) {
@@ -95,6 +114,20 @@ fn DraftBatch.votes(self, side: Side) -> Int {
   (if side == :amber { @amber } else { @cyan }) else 0
 }
 
+pub fn DraftDistrict.valid_seats(self) -> Seats? {
+  Seats.of(try unicode.trim(@seats).parse_digits(10))
+}
+
+// The seats that will end with this side, or with nobody, going by the fields that are filled in.
+pub fn Draft.seats_for(self, winner: Side?) -> Int {
+  @districts.filter(row => row.winner() == winner).filter_map(row => row.valid_seats()).sum()
+}
+
+fn DraftDistrict.winner(self) -> Side? {
+  lead = @batches.sum(batch => batch.votes(:amber) - batch.votes(:cyan))
+  if lead > 0 { Side.amber } else if lead < 0 { Side.cyan } else { none }
+}
+
 spec fn is_cast(typed: DraftBatch, district: Int, batches: [Batch]) -> Bool {
   any batch in batches {
     (batch.id, batch.district, batch.kind) == (typed.id, district, typed.kind)
@@ -125,6 +158,12 @@ pub fn Draft.finish(self) -> Election {
       and result.cyan_name == unicode.trim(@cyan_name)
       and result.districts.size == @districts.size
       and every at, row in @districts { result.districts[at] == unicode.trim(row.name) }
+  }
+
+  // The election is won as the form says, and each district has the seats that were typed for it.
+  claim if succeeds { (result.seats is none) == (@won_by == :ballots) }
+  claim if succeeds and result.seats is some(cast) {
+    every at, row in @districts { unicode.trim(row.seats).parse_digits(10) == cast[at] }
   }
 
   place = name_for("The place", @place)
@@ -158,14 +197,22 @@ pub fn Draft.finish(self) -> Election {
     districts.push(name)
   }
 
+  seats = if @won_by == :seats { some(@districts.map(row => row.finish_seats())) } else { none }
+
   // This makes a form that was saved untouched give the very same election.
   batches.sort_by(batch => batch.id)
-  Election { place, amber_name, cyan_name, map_seed: @map_seed, districts, batches }
+  Election { place, amber_name, cyan_name, map_seed: @map_seed, districts, batches, seats }
 }
 
 pub fn Draft.advice(self) -> Text? {
   _ = @finish() catch problem { return problem.advice }
   none
+}
+
+fn DraftDistrict.finish_seats(self) -> Seats {
+  @valid_seats() else fail Unfinished {
+    advice: "{unicode.trim(@name)} needs a whole number of seats, from 1 to {max_seats}.",
+  }
 }
 
 fn DraftBatch.finish(self, district: Size, district_name: Str) -> Batch {

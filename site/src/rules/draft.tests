@@ -1,5 +1,6 @@
-import ./fixtures { small_election }
+import ./fixtures { Few, Sketch, batches_from, small_election, weighted_sample }
 import ./invent { invent }
+import ./night { Night }
 import ./sample { sample }
 
 fn advice_after(change: fn(edit Draft)) -> Text? {
@@ -64,4 +65,41 @@ test "two names are refused if they differ only in case, spaces or how an accent
   draft.districts[0].name = twin
   draft.districts[1].name = name
   expect draft.advice() == "Two districts are named {name}."
+}
+
+expect Draft(weighted_sample()).finish() == weighted_sample()
+
+test "seats that are wrong are refused by their district's name, but only under Most seats" {
+  var draft = Draft(small_election())
+  draft.districts[1].seats = each("0", "100", "1.5", "two", "", " ", "-1", "1 2", "9".repeat(30))
+  expect draft.finish() == small_election()
+  draft.won_by = :seats
+  expect draft.advice() == "South needs a whole number of seats, from 1 to 99."
+}
+
+test "seats stay with their district when another is removed, and a new district has one" {
+  var draft = Draft(Election { ..small_election(), seats: [7, 9] })
+  draft.districts[1].seats = " 99 "
+  _ = draft.districts.remove(0)
+  expect draft.finish().seats == some([Seats(99)])
+  draft.add_district()
+  expect draft.districts[1].seats == "1"
+}
+
+test "the seats that the form promises are those that every night ends with" (
+  sketches: List<Sketch>,
+  weights: [Few; 5],
+  ids: List<Int>,
+) {
+  // Each district starts with a level batch, so that none is empty.
+  level = List.filled_by(5, at => Sketch { district: Few(at), kind: :town, amber: 1, cyan: 1 })
+  drawn = level + sketches[..min(sketches.size, 5)]
+  batches = batches_from(drawn).filter(batch => batch.size() > 0)
+  seats: List<Seats> = weights.map(weight => Seats(weight + 1))
+  districts: List<Name> = ["A", "B", "C", "D", "E"]
+  draft = Draft(Election { ..small_election(), districts, batches, seats })
+  cast = draft.finish()
+  end = Night(cast.batches, ids).outcome(cast.scoring(:overall))
+  expect (draft.seats_for(Side.amber), draft.seats_for(Side.cyan), draft.seats_for(none))
+    == (end.amber, end.cyan, end.nobody)
 }

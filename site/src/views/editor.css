@@ -11,11 +11,12 @@ footer { display: flex; flex-flow: row wrap; align-items: center; gap: 0.5rem; b
 .district-name { display: flex; gap: 0.35rem }
 .district-name input { flex: 1; font-weight: 700 }
 .batch { display: grid; grid-template-columns: 3.8rem 1fr 1fr auto; align-items: center; gap: 0.35rem }
-.batch input { font-family: var(--typed); text-align: right }
+.seat-count { display: grid; grid-template-columns: 3.8rem 4rem; align-items: center; gap: 0.35rem; font: inherit }
+.batch input, .seat-count input { font-family: var(--typed); text-align: right }
 .add-batch { display: flex }
 .add-district { height: auto; min-height: 4rem; border: 1px dashed #7a4a3f; background: none }
 
-input { width: 100%; min-width: 0 }
-input:invalid { outline: 2px solid var(--destructive) }
+input, select { width: 100%; min-width: 0 }
+input:invalid, input[aria-invalid="true"] { outline: 2px solid var(--destructive) }
 .amber, .cyan { color: var(--tone) }
 .summary { flex: 1 1 16rem }

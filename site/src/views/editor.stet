@@ -2,7 +2,7 @@ import icons { Icon }
 import router
 import widgets/dialog
 import ../rules/caller { Side }
-import ../rules/draft { Draft, DraftBatch, DraftDistrict, blank }
+import ../rules/draft { Draft, DraftBatch, DraftDistrict, WonBy, blank }
 import ../rules/election { Kind, max_name_length }
 import ../rules/invent { invent }
 import ../rules/sample { sample }
@@ -106,6 +106,13 @@ view Summary(draft: Draft, is_new: Bool, shows_advice: Bool) {
   <div class="summary">
     <p class="totals">
       "Every night will end "
+      if draft.won_by == :seats {
+        <strong class="amber">{draft.seats_for(Side.amber).with_noun("seat")}</strong>
+        " to "
+        <strong class="cyan">{draft.seats_for(Side.cyan).with_commas()}</strong>
+        if draft.seats_for(none) > 0 { ", with {draft.seats_for(none).with_commas()} to nobody" }
+        ", and "
+      }
       <strong class="amber">{draft.votes(:amber).with_commas()}</strong>
       " to "
       <strong class="cyan">{draft.votes(:cyan).with_commas()}</strong>
@@ -133,12 +140,19 @@ view Fields(edit draft: Draft) {
     <label class="cyan">
       "Blue candidate" <input maxlength={max_name_length} value={edit @draft.cyan_name}/>
     </label>
+    <label>
+      "Won by"
+      <select value={edit @draft.won_by}>
+        for rule in WonBy.all { <option value={rule.name}>{rule.label}</option> }
+      </select>
+    </label>
   </div>
   <div class="districts" tabindex="-1">
     for at, district in @draft.districts {
       <District
         title="District {at + 1}"
         district={edit @draft.districts[at]}
+        has_seats={@draft.won_by == :seats}
         on.add={@draft.add_batch(at, value)}
         on.remove={@draft.districts.retain(other => other.id != district.id)}
       />
@@ -154,7 +168,7 @@ view Fields(edit draft: Draft) {
   </div>
 }
 
-view District(title: Str, edit district: DraftDistrict, on.add: Kind, on.remove) {
+view District(title: Str, edit district: DraftDistrict, has_seats: Bool, on.add: Kind, on.remove) {
   <div class="district" role="group" aria-label={title}>
     <div class="district-name">
       <input
@@ -167,6 +181,17 @@ view District(title: Str, edit district: DraftDistrict, on.add: Kind, on.remove)
         <Icon name={icons.trash_2}/>
       </button>
     </div>
+    if has_seats {
+      <label class="seat-count">
+        "Seats"
+        <input
+          inputmode="numeric"
+          aria-label="{title} seats"
+          aria-invalid={@district.valid_seats() is none}
+          value={edit @district.seats}
+        />
+      </label>
+    }
     for at, batch in @district.batches {
       <BatchFields
         title="{title} batch {at + 1}"

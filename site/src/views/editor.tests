@@ -1,10 +1,12 @@
 import json
 import test_tabs { BrowserTab, css, open_tab, role, wait }
 import ../rules/election { Election }
-import ../rules/fixtures { small_election }
+import ../rules/fixtures { north_and_south, small_election, weighted_sample }
 import ../rules/handout { Handout }
 import ../rules/work { Print, Work }
-import ./visit { film, open_small, tallies, text_of }
+import ./visit {
+  film, is_within, open_sample, open_small, open_with, seat_tallies, tallies, text_of,
+}
 
 with test_tabs
 
@@ -182,4 +184,76 @@ test "the browser asks before a reload only while the form has something to lose
   fill_batch(tab, "District 1 batch 1", "999", "1")
   tab.reload()
   expect tab.browser_messages() == ["Leave site?"]
+}
+
+test "choosing Most seats keeps every order and recounts the line, and Undo takes it back" {
+  set_time_limit(2m)
+  tab = open_sample()
+  tab.click("Reverse")
+  order = film(tab)
+  open_editor(tab)
+  expect tab.value("Won by") == "ballots" and not tab.is_visible("District 1 seats")
+  tab.type("Won by", "Most seats")
+  expect tab.value("District 1 seats") == "1"
+  expect text_of(tab, ".totals") == "Every night will end 5 seats to 3, and 30,638 to 25,426"
+  tab.click("Cast these ballots")
+  expect seat_tallies(tab) == "0 | 0 | 8" and film(tab) == order
+  expect text_of(tab, ".print .certain") == "Certain at 2:00 am | Certain at 2:00 am"
+
+  tab.click("Undo")
+  expect seat_tallies(tab) == "" and film(tab) == order
+  expect text_of(tab, ".print .certain") == "Certain at 1:15 am | Certain at 1:45 am"
+
+  tab.click("Redo")
+  tab.reload()
+  open_editor(tab)
+  for (district, seats) in [(2, 3), (3, 2), (6, 2)] {
+    tab.type("District {district} seats", "{seats}")
+  }
+
+  expect text_of(tab, ".totals") == "Every night will end 5 seats to 7, and 30,638 to 25,426"
+  tab.click("Cast these ballots")
+  expect text_of(tab, ".print .certain") == "Certain at 1:45 am | Certain at 12:45 am"
+  expect film(tab) == order
+}
+
+test "the form refuses seats that aren't from 1 to 99, names the district and changes nothing" {
+  set_time_limit(2m)
+  tab = open_with(Work { election: weighted_sample() })
+  saved = tab.stored(:local, "darkroom")
+  open_editor(tab)
+  for entry in ["0", "100", "1.5", "two", ""] {
+    tab.type("District 6 seats", entry)
+    tab.click("Cast these ballots")
+    expect text_of(tab, ".summary .danger")
+      == "Fogmere needs a whole number of seats, from 1 to 99."
+    expect tab.attribute("District 6 seats", "aria-invalid") == "true"
+    expect tab.stored(:local, "darkroom") == saved
+  }
+
+  tab.type("District 6 seats", "99")
+  tab.click("Cast these ballots")
+  expect seat_tallies(tab) == "0 | 0 | 109"
+}
+
+test "the sample, a blank form and a surprise all start as Most ballots" {
+  set_time_limit(2m)
+  tab = open_with(Work { election: north_and_south(1, [(0, 60, 40), (1, 30, 30)]) })
+  open_editor(tab)
+  expect tab.value("Won by") == "seats"
+  expect text_of(tab, ".totals")
+    == "Every night will end 1 seat to 0, with 1 to nobody, and 90 to 70"
+  tab.click(each("The sample", "A blank form", "A surprise"))
+  expect tab.value("Won by") == "ballots" and not text_of(tab, ".totals").contains("seat")
+}
+
+test "the form's rule and seats fit a phone" {
+  set_time_limit(2m)
+  tab = open_with(Work { election: weighted_sample() })
+  tab.resize(360, 740)
+  open_editor(tab)
+  expect not tab.overflows_horizontally(css(".editor, .fields, .district, .summary"))
+  for part in [".editor select", ".district:first-child .seat-count", ".totals"] {
+    expect is_within(tab.bounding_box(css(part)), tab.bounding_box(css(".editor")))
+  }
 }
