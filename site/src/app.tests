@@ -82,9 +82,11 @@ test "twelve districts of 99 seats fit a phone and a projector, however they end
   var work = largest_work()
   work.election.seats = List.filled(max_districts, Seats(99))
 
-  // Only the first district has a winner, unless every batch is given to one candidate.
+  // Only the first district has a winner, unless the widest name there is wins every batch.
   is_swept = each(false, true)
   if is_swept {
+    work.election.amber_name = "W".repeat(24)
+    work.election.cyan_name = "M".repeat(24)
     work.election.batches = work.election.batches.map(batch => Batch { ..batch, cyan: 999_998 })
   }
 

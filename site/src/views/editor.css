@@ -12,6 +12,7 @@ footer { display: flex; flex-flow: row wrap; align-items: center; gap: 0.5rem; b
 .district-name input { flex: 1; font-weight: 700 }
 .batch { display: grid; grid-template-columns: 3.8rem 1fr 1fr auto; align-items: center; gap: 0.35rem }
 .seat-count { display: grid; grid-template-columns: 3.8rem 4rem; align-items: center; gap: 0.35rem; font: inherit }
+.seat-count input { grid-column: 2 }
 .batch input, .seat-count input { font-family: var(--typed); text-align: right }
 .add-batch { display: flex }
 .add-district { height: auto; min-height: 4rem; border: 1px dashed #7a4a3f; background: none }

@@ -58,7 +58,7 @@ input { padding: 0; border: 0; border-bottom: 1px dashed #2c211c55; border-radiu
 
 /* Each candidate has a column, under their name. */
 .figures { display: grid; grid-template-columns: auto 1fr 1fr; gap: 0 0.5rem; font-size: 0.8rem }
-.candidate { align-self: end; color: var(--print-tone); font-weight: 700; line-height: 1.2; text-align: right; overflow-wrap: anywhere }
+.candidate { align-self: end; color: var(--print-tone); font-size: 0.7rem; font-weight: 700; line-height: 1.2; text-align: right; overflow-wrap: anywhere }
 .candidate.amber { grid-column: 2 }
 dl, dl div { display: grid; grid-column: 1 / -1; grid-template-columns: subgrid; align-items: baseline; gap: 0 0.5rem; margin: 0; font-size: inherit }
 dt { color: inherit; font-size: inherit }

@@ -19,7 +19,7 @@ header { display: flex; flex-wrap: wrap; align-items: center; gap: 0.5rem 0.8rem
 h3 { margin-bottom: -0.45rem; font-size: 1rem; line-height: 1.2 }
 .tallies, .seats { display: grid; grid-template-columns: repeat(3, minmax(0, 1fr)); grid-auto-flow: column; grid-auto-columns: minmax(0, 1fr); gap: 0.8rem; margin: 0 }
 .tallies div, .seats div { display: grid; align-content: space-between; padding-top: 0.25rem; border-top: 2px solid var(--tone, #6b5550) }
-dt { overflow-wrap: anywhere }
+.reason, dt { overflow-wrap: anywhere }
 dd { margin: 0; color: var(--tone, inherit); font: 700 clamp(1rem, 1.8vw, 1.4rem) var(--typed) }
 
 .race { flex: 1; font-weight: 600 }
