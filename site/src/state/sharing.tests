@@ -1,11 +1,13 @@
 import json
 import test_tabs { BrowserTab, css, open_tab, wait }
 import ../rules/election { Election }
-import ../rules/fixtures { small_election }
+import ../rules/fixtures { small_election, weighted_sample }
 import ../rules/invent { invent }
 import ../rules/sample { sample }
 import ../rules/work { Print, Work }
-import ../views/visit { film, link_to, open_sample, open_small, open_with, tallies, text_of }
+import ../views/visit {
+  film, link_to, open_sample, open_small, open_with, seat_tallies, tallies, text_of,
+}
 
 with test_tabs
 
@@ -222,4 +224,23 @@ test "a link asks about an order that was saved while the tab slept, or that cou
   tab.visit(link_to(small_election(), []))
   tab.click("Keep mine")
   expect film(tab) == "10 70 160 20 10"
+}
+
+test "a link carries the seats, and asks before it replaces the same ballots without them" {
+  set_time_limit(2m)
+  link = link_from(open_with(Work { election: weighted_sample() }))
+  fresh = open_tab(link, browser: "fresh")
+  fresh.set_frame_rate(5)
+  for is_reloaded in [false, true] {
+    if is_reloaded { fresh.reload() }
+    fresh.click("Skip to the end")
+    expect text_of(fresh, "tbody td:nth-child(2)") == "1 | 3 | 2 | 1 | 1 | 2 | 1 | 1"
+    expect text_of(fresh, ".headline, .certain") == "Indigo wins | Certain at 12:30 am"
+  }
+
+  plain = open_with(Work { election: sample })
+  plain.visit(link)
+  expect plain.is_visible("Open the election of Isle of Argent?") and seat_tallies(plain) == ""
+  plain.click("Open it")
+  expect seat_tallies(plain) == "0 | 0 | 12"
 }

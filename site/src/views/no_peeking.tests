@@ -1,14 +1,15 @@
 // With No peeking on, the page has to look the same however the uncounted ballots were cast.
+import json
 import test_tabs { BoundingBox, BrowserTab, TestColor, css, wait }
 import ../picture/shapes { Point }
 import ../rules/caller { Side }
-import ../rules/election { Batch, Election, Race }
-import ../rules/fixtures { small_election }
+import ../rules/election { Batch, Election, Race, Votes }
+import ../rules/fixtures { north_and_south, small_election, weighted_sample }
 import ../rules/invent { invent }
 import ../rules/night { Night }
 import ../rules/recipes { Recipe }
 import ../rules/work { Print, Work }
-import ./visit { film, open_small, open_with, tallies }
+import ./visit { film, open_small, open_with, seat_tallies, tallies }
 
 with test_tabs
 
@@ -32,10 +33,12 @@ fn swept_by(side: Side, work: Work, moment: Size) -> Work {
 const grid = List.filled_by(36, at => Point { x: F64(at % 6 + 1) / 7.0, y: F64(at / 6 + 1) / 7.0 })
 
 // A grid would miss the chart's dotted line, so these run along it for more than one dot and gap.
-fn on_dotted_line(night: Night, race: Race) -> List<Point> {
+fn on_dotted_line(work: Work, race: Race) -> List<Point> {
+  (night, scoring) = (work.night(work.order), work.election.scoring(race))
   ends = [night.end(), night.end() - 1].map(moment => {
-    count = night.returns(race, moment)
-    Point { x: F64(moment) / F64(night.end()), y: F64(count.cyan) / F64(count.counted()) }
+    count = night.standing(scoring, moment)
+    scale = if scoring is :seats(_) { count.total() } else { count.amber + count.cyan }
+    Point { x: F64(moment) / F64(night.end()), y: F64(scale + count.lead(:cyan)) / F64(2 * scale) }
   })
 
   // A line along the canvas's very edge is read just inside it.
@@ -80,7 +83,7 @@ fn expect_no_spoilers(work: Work, moment: Size, districts: [Size]) {
     wait(2s)
     for race in races {
       if race is :district(at) { tab.click(css(".label", text: work.election.districts[at])) }
-      dots = worlds.flat_map(world => on_dotted_line(world.night(world.order), race))
+      dots = worlds.flat_map(world => on_dotted_line(world, race))
       open[(side, race)] = (tab.screen(), colors(tab, ".scoreboard canvas", dots))
       tab.click("No peeking")
       sealed[(side, race)] = look(tab, dots)
@@ -160,4 +163,48 @@ test "a batch that's still surfacing gives nothing away about the rest" {
 
   expect films[0] == films[1]
   expect films[0].first() != films[0].last()
+}
+
+test "a sealed night by seats gives nothing away, before its call or after it" {
+  set_time_limit(5m)
+  expect_no_spoilers(Work { election: weighted_sample() }, each(12, 18), [5])
+}
+
+test "a district that will be tied looks the same, while it's sealed, as one that will be won" {
+  set_time_limit(5m)
+  worlds = [(0, 20), (20, 0)].map(((ann, cyd)) => {
+    Work { election: north_and_south(3, [(0, 60, 40), (1, 30, 10), (1, Votes(ann), Votes(cyd))]) }
+  })
+
+  dots = worlds.flat_map(world => on_dotted_line(world, :overall))
+  var sights = List<List<Sight>>(), endings = List<Text>()
+  for world in worlds {
+    tab = open_with(world)
+    tab.click("No peeking")
+    sights.push(List.filled_by(3, moment => {
+      tab.type("Time of night", "{moment}")
+      wait(2s)
+      look(tab, dots)
+    }))
+
+    tab.click("Next batch")
+    endings.push(seat_tallies(tab))
+    tab.click("No peeking")
+    tab.close()
+  }
+
+  expect sights[0] == sights[1]
+  expect endings == ["3 | 0 | 0 | 3", "6 | 0 | 0"]
+}
+
+test "a sealed count starts from nothing when just the seats change" {
+  set_time_limit(2m)
+  tab = open_with(Work { election: Election { ..small_election(), seats: [1, 1] } })
+  tab.click("No peeking")
+  expect seat_tallies(tab) == "0 | 1 | 1"
+  tab.store(:local, "darkroom", json.encode(Work {
+    election: Election { ..small_election(), seats: [1, 2] },
+  }))
+
+  expect seat_tallies(tab) == "0 | 0 | 3" and tallies(tab) == "0 | 0 | 500"
 }

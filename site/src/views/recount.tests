@@ -1,10 +1,12 @@
 // The proofs stop where a view begins. These tests read a whole night off the page, and compare it
 // with a plain recount that calls none of the rules.
+import arrays
 import test_tabs { BrowserTab, css, open_tab }
 import ../rules/election { Batch, Election }
 import ../rules/fixtures { small_election }
 import ../rules/handout { Handout }
-import ./visit { film, tallies, text_of }
+import ../rules/seats { Seats }
+import ./visit { film, seat_tallies, tallies, text_of }
 
 with test_tabs
 
@@ -90,7 +92,7 @@ fn expect_desk_and_label(tab: BrowserTab, sacks: [Sack], district: Size, now: In
 }
 
 // The link lists the batches backward, with ids that the form would never give.
-fn open_night(sacks: [Sack]) -> BrowserTab {
+fn open_night(sacks: [Sack], seats: List<Seats>? = none) -> BrowserTab {
   batches = List.filled_by(sacks.size, at => {
     (district, amber, cyan) = sacks[at]
     Batch { id: (at * 3 % 7 - 2) * 1_000_000_000_000, district, kind: :town, amber, cyan }
@@ -100,6 +102,7 @@ fn open_night(sacks: [Sack]) -> BrowserTab {
     ..small_election(),
     districts: ["North", "South", "Moor"],
     batches: batches.reversed(),
+    seats,
   }
 
   handout = Handout { election, order: batches.map(batch => batch.id), is_sealed: false }
@@ -149,4 +152,62 @@ test "a print tells the whole election's story, whatever is being watched when i
   tab.click("Hang on the line")
   tab.click("Reverse")
   expect text_of(tab, ".print .certain, .print dd") == story
+}
+
+// Ann's final margin in seats, for every way to split each district's uncounted ballots.
+fn seat_margins(sacks: [Sack], seats: [Seats], moment: Int) -> List<Int> {
+  var margins: List<Int> = [0]
+  for district, prize in seats {
+    Count { ann, cyd, left } = recount(sacks, district, moment)
+    gains =
+      List.filled_by(left + 1, more => prize * (ann + more - (cyd + left - more)).clamp(-1, 1))
+    margins = margins.flat_map(so_far => gains.map(gain => so_far + gain))
+  }
+
+  margins.sorted()
+}
+
+fn seat_margin(lead: Int) -> Text {
+  margin(lead) + (match lead.abs() {
+    0 => ""
+    1 => " seat"
+    else => " seats"
+  })
+}
+
+test "every moment of an election by seats agrees with a plain recount" {
+  set_time_limit(5m)
+  sacks = each(dead_heat, split_decision, rout)
+  seats: List<Seats> = each([1, 1, 1], [4, 2, 1])
+  tab = open_night(sacks, seats: seats)
+  var certain: Text? = none
+  for now in 0..=sacks.size {
+    if now > 0 { tab.click("Next batch") }
+    [ann, cyd, open, nobody] = arrays.map(["Ann", "Cyd", "Open", "Tied"], place => {
+      [0, 1, 2].sum(at => {
+        if (recount(sacks, at, now).sure_result() else "Open") == place { seats[at] } else { 0 }
+      })
+    })
+
+    expect seat_tallies(tab)
+      == "{ann} | {cyd} | {open}" + (if nobody > 0 { " | {nobody}" } else { "" })
+    margins = seat_margins(sacks, seats, now)
+    (least, most) = (seat_margin(margins[0]), seat_margin(margins[margins.size - 1]))
+    expect text_of(tab, ".possible")
+      == if least == most {
+        "Final result: {most}"
+      } else {
+        "Still possible: from {least} to {most}"
+      }
+
+    result = winner(margins[0])
+    if margins.all(lead => winner(lead) == result) { certain = certain else times[now] }
+    expect text_of(tab, ".headline, .scoreboard .certain") == match certain {
+      some(time) if result == "Tied" => "It's a tie | Certain at {time}"
+      some(time) => "{result} wins | Certain at {time}"
+      none if now == 0 => "Nothing counted yet"
+      none if ann == cyd => "Level, for now"
+      none => "{winner(ann - cyd)} leads, for now"
+    }
+  }
 }
