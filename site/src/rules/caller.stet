@@ -42,11 +42,11 @@ pub fn call(returns: Returns) -> Verdict {
 
 // Where a race stands, in whatever wins it: ballots or seats.
 pub data Standing {
-  amber: Int,
-  cyan: Int,
-  undecided: Int,
+  amber: Size,
+  cyan: Size,
+  undecided: Size,
   // These are the seats of tied districts.
-  nobody: Int = 0,
+  nobody: Size = 0,
   // Amber's final margin if every uncounted ballot went to cyan, and if every one went to amber.
   lowest: Int,
   highest: Int,

@@ -210,6 +210,8 @@ pub fn Draft.advice(self) -> Text? {
 }
 
 fn DraftDistrict.finish_seats(self) -> Seats {
+  claim if succeeds { unicode.trim(@seats).parse_digits(10) == result }
+
   @valid_seats() else fail Unfinished {
     advice: "{unicode.trim(@name)} needs a whole number of seats, from 1 to {max_seats}.",
   }

@@ -2,7 +2,7 @@
 // of batches that have been counted by then.
 import ./caller { Returns, Standing, can_become }
 import ./election { Batch, Race, Scoring, max_batches, max_votes }
-import ./seats { District, Seats, add_up }
+import ./seats { District, Seats, add_up, counting_only_settles_seats, the_lead_is_inside_the_band }
 
 pub type Night { pub readonly cast: List<Batch>, pub readonly order: List<Batch> }
   // Every batch that was cast is counted exactly once.
@@ -73,6 +73,8 @@ pub fn Night.districts(self, seats: [Seats], moment: Size) -> List<District> {
 
 pub fn Night.standing(self, scoring: Scoring, moment: Size) -> Standing {
   require moment <= @order.size
+  claim if scoring is :ballots(race) { result == @returns(race, moment).standing() }
+  claim if scoring is :seats(seats) { result == add_up(@districts(seats, moment)) }
 
   match scoring {
     :ballots(race) => @returns(race, moment).standing()
@@ -122,6 +124,25 @@ pub proof fn every_order_ends_with_the_same_totals(one: Night, other: Night, rac
   claim one.totals(race) == other.totals(race)
 }
 
+pub proof fn every_order_ends_with_the_same_seats(one: Night, other: Night, seats: List<Seats>) {
+  require one.cast == other.cast
+  claim one.outcome(:seats(seats)) == other.outcome(:seats(seats))
+  claim one.outcome(:seats(seats)).undecided == 0
+}
+
+pub proof fn no_seat_is_ever_lost_or_added(night: Night, seats: List<Seats>, moment: Size) {
+  require moment <= night.end()
+  claim night.standing(:seats(seats), moment).total() == seats.sum()
+}
+
+pub proof fn nothing_is_won_before_the_count(night: Night, scoring: Scoring) {
+  claim night.standing(scoring, 0).amber == 0 and night.standing(scoring, 0).cyan == 0
+
+  if scoring is :seats(seats) {
+    prove every district in night.districts(seats, 0) { district.returns.counted() == 0 }
+  }
+}
+
 pub proof fn each_moment_counts_the_next_batch(night: Night, race: Race, moment: Size) {
   require moment < night.order.size
 
@@ -147,7 +168,21 @@ pub proof fn counting_narrows_the_band(night: Night, scoring: Scoring, now: Size
 
   spec wide = night.standing(scoring, now)
   spec narrow = night.standing(scoring, later)
-  claim wide.lowest <= narrow.lowest <= narrow.highest <= wide.highest
+  claim wide.lowest <= narrow.lowest <= narrow.lead(:amber) <= narrow.highest <= wide.highest
+
+  match scoring {
+    :ballots(race) => counting_only_moves_ballots(night, race, now, later)
+    :seats(seats) => {
+      prove every at in 0..seats.size {
+        can_become(night.returns(:district(at), now), night.returns(:district(at), later))
+      } by {
+        counting_only_moves_ballots(night, :district(at), now, later)
+      }
+
+      counting_only_settles_seats(night.districts(seats, now), night.districts(seats, later))
+      the_lead_is_inside_the_band(night.districts(seats, later))
+    }
+  }
 }
 
 pub proof fn a_call_is_never_reversed(night: Night, scoring: Scoring, now: Size, later: Size) {
@@ -189,4 +224,17 @@ pub proof fn uncounted_ballots_are_secret(one: Night, other: Night, race: Race, 
 pub proof fn the_standing_is_no_spoiler(one: Night, other: Night, scoring: Scoring, moment: Size) {
   require look_alike(one, other, moment)
   claim one.standing(scoring, moment) == other.standing(scoring, moment)
+
+  match scoring {
+    :ballots(race) => uncounted_ballots_are_secret(one, other, race, moment)
+    :seats(seats) => {
+      prove every at in 0..seats.size {
+        one.returns(:district(at), moment) == other.returns(:district(at), moment)
+      } by {
+        uncounted_ballots_are_secret(one, other, :district(at), moment)
+      }
+
+      prove one.districts(seats, moment) == other.districts(seats, moment)
+    }
+  }
 }

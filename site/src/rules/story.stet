@@ -4,7 +4,7 @@ import ./caller { Side, Standing }
 import ./election { Scoring }
 import ./night {
   Night, a_call_is_never_reversed, counting_narrows_the_band, look_alike,
-  the_standing_is_no_spoiler,
+  nothing_is_won_before_the_count, the_standing_is_no_spoiler,
 }
 
 // A race's standing at every moment, from before the first batch to after the last.
@@ -108,6 +108,7 @@ pub fn biggest_lead(night: Night, scoring: Scoring, side: Side) -> Int {
   claim every moment in 0..=night.end() { night.standing(scoring, moment).lead(side) <= result }
   claim any moment in 0..=night.end() { night.standing(scoring, moment).lead(side) == result }
 
+  proof nothing_is_won_before_the_count(night, scoring)
   var biggest = 0
   for standing in timeline(night, scoring) { biggest = max(biggest, standing.lead(side)) }
   biggest

@@ -88,6 +88,23 @@ pub fn reason(count: Returns) -> Text {
 // The comparison that the caller makes in seats. It isn't with all the undecided ones, since some
 // may be out of reach of the candidate who's behind.
 pub fn reason_in_seats(election: Election, seats: Standing, count: Returns) -> Text {
+  spec gap = (max(seats.amber, seats.cyan) - min(seats.amber, seats.cyan)).with_noun("seat")
+  spec against_amber = "the {(seats.amber - seats.cyan - seats.lowest).with_commas()} that {election.cyan_name} could still win"
+  spec against_cyan = "the {(seats.highest + seats.cyan - seats.amber).with_commas()} that {election.amber_name} could still win"
+  claim if seats.lowest <= seats.amber - seats.cyan <= seats.highest {
+    result == match seats.verdict() {
+      _ if count.uncounted == 0 =>
+        "Every ballot is counted. {result_in_seats(election, seats, count)}"
+      :called(:amber) => "Called: a lead of {gap} exceeds {against_amber}."
+      :called(:cyan) => "Called: a lead of {gap} exceeds {against_cyan}."
+      :tied => "Tied: each candidate has {seats.cyan.with_noun("seat")}, and none is undecided."
+      :open if seats.amber > seats.cyan =>
+        "No call: a lead of {gap} doesn't exceed {against_amber}."
+      :open if seats.cyan > seats.amber => "No call: a lead of {gap} doesn't exceed {against_cyan}."
+      :open => "No call: neither leads in seats, with {seats.undecided.with_commas()} undecided."
+    }
+  }
+
   if count.uncounted == 0 {
     return "Every ballot is counted. {result_in_seats(election, seats, count)}"
   }
@@ -108,6 +125,24 @@ pub fn reason_in_seats(election: Election, seats: Standing, count: Returns) -> T
 }
 
 fn result_in_seats(election: Election, seats: Standing, count: Returns) -> Text {
+  spec most = max(seats.amber, seats.cyan).with_noun("seat")
+  spec fewest = min(seats.amber, seats.cyan).with_commas()
+  spec winner = if seats.amber > seats.cyan { election.amber_name } else { election.cyan_name }
+  spec has_fewer = if seats.amber > seats.cyan {
+    count.amber < count.cyan
+  } else {
+    count.cyan < count.amber
+  }
+
+  claim result
+    == if seats.amber == seats.cyan {
+      "Each candidate has {most}."
+    } else if has_fewer {
+      "{winner} won with fewer ballots, by {most} to {fewest}."
+    } else {
+      "{winner} won by {most} to {fewest}."
+    }
+
   side = seats.leader() else return "Each candidate has {seats.amber.with_noun("seat")}."
   score = "{seats.won(side).with_noun("seat")} to {seats.won(side.rival()).with_commas()}"
   if count.lead(side) < 0 {
