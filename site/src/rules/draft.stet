@@ -177,6 +177,7 @@ pub fn Draft.finish(self) -> Election {
 
   var districts = List<Name>(), batches = List<Batch>()
   for index, district in @districts {
+    // Every batch of the districts so far has been cast as typed.
     invariant every at in 0..index {
       every typed in @districts[at].batches { is_cast(typed, at, batches) }
     }

@@ -175,8 +175,6 @@ pub proof fn counting_narrows_the_band(night: Night, scoring: Scoring, now: Size
     :seats(seats) => {
       prove every at in 0..seats.size {
         can_become(night.returns(:district(at), now), night.returns(:district(at), later))
-      } by {
-        counting_only_moves_ballots(night, :district(at), now, later)
       }
 
       counting_only_settles_seats(night.districts(seats, now), night.districts(seats, later))
@@ -230,11 +228,7 @@ pub proof fn the_standing_is_no_spoiler(one: Night, other: Night, scoring: Scori
     :seats(seats) => {
       prove every at in 0..seats.size {
         one.returns(:district(at), moment) == other.returns(:district(at), moment)
-      } by {
-        uncounted_ballots_are_secret(one, other, :district(at), moment)
       }
-
-      prove one.districts(seats, moment) == other.districts(seats, moment)
     }
   }
 }
