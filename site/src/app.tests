@@ -1,6 +1,6 @@
 import test_tabs { css, open_tab, wait }
 import ./rules/election { Batch, Election, Kind, max_batches, max_districts, max_votes }
-import ./rules/fixtures { one_seat_each }
+import ./rules/fixtures { one_seat_each, small_election }
 import ./rules/sample { first_work, sample }
 import ./rules/seats { Seats }
 import ./rules/work { Print, Work }
@@ -108,4 +108,9 @@ test "twelve districts of 99 seats fit a phone and a projector, however they end
 test "clicking about at random breaks nothing" {
   set_time_limit(5m)
   open_small().run_random_steps(80)
+}
+
+test "clicking about at random in an election by seats breaks nothing" {
+  set_time_limit(5m)
+  open_with(Work { election: Election { ..small_election(), seats: [2, 3] } }).run_random_steps(80)
 }

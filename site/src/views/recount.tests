@@ -1,6 +1,5 @@
 // The proofs stop where a view begins. These tests read a whole night off the page, and compare it
 // with a plain recount that calls none of the rules.
-import arrays
 import test_tabs { BrowserTab, css, open_tab }
 import ../rules/election { Batch, Election }
 import ../rules/fixtures { small_election }
@@ -167,6 +166,11 @@ fn seat_margins(sacks: [Sack], seats: [Seats], moment: Int) -> List<Int> {
   margins.sorted()
 }
 
+// The seats of the districts that are sure of this result, or that aren't sure of any.
+fn seats_in(sure: Text?, sacks: [Sack], seats: [Seats], moment: Int) -> Int {
+  [0, 1, 2].sum(at => if recount(sacks, at, moment).sure_result() == sure { seats[at] } else { 0 })
+}
+
 fn seat_margin(lead: Int) -> Text {
   margin(lead) + (match lead.abs() {
     0 => ""
@@ -183,12 +187,8 @@ test "every moment of an election by seats agrees with a plain recount" {
   var certain: Text? = none
   for now in 0..=sacks.size {
     if now > 0 { tab.click("Next batch") }
-    [ann, cyd, open, nobody] = arrays.map(["Ann", "Cyd", "Open", "Tied"], place => {
-      [0, 1, 2].sum(at => {
-        if (recount(sacks, at, now).sure_result() else "Open") == place { seats[at] } else { 0 }
-      })
-    })
-
+    (ann, cyd) = (seats_in("Ann", sacks, seats, now), seats_in("Cyd", sacks, seats, now))
+    (open, nobody) = (seats_in(none, sacks, seats, now), seats_in("Tied", sacks, seats, now))
     expect seat_tallies(tab)
       == "{ann} | {cyd} | {open}" + (if nobody > 0 { " | {nobody}" } else { "" })
     margins = seat_margins(sacks, seats, now)
