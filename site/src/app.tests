@@ -5,7 +5,7 @@ import ./rules/sample { first_work, sample }
 import ./rules/seats { Seats }
 import ./rules/work { Print, Work }
 import ./views/visit {
-  expect_readable_print, open_small, open_with, seat_tallies, tallies, text_of,
+  expect_readable_print, is_within, open_small, open_with, seat_tallies, tallies, text_of,
 }
 
 with test_tabs
@@ -54,6 +54,32 @@ test "the longest names and numbers aren't cut off, on a phone or a projector" {
     tab.resize(width, 740)
     parts = [".frame", ".frame > *", ".label", ".race", ".headline", ".tallies *", ".print dl"]
     expect parts.filter(part => tab.overflows_horizontally(css(part))).join(", ") == ""
+  }
+}
+
+test "the largest election's tags cover nothing, on a phone or a projector" {
+  set_time_limit(5m)
+  var work = largest_work()
+  work.election.amber_name = each("Wilhelmina Wolstenholmes", "W".repeat(24))
+  work.election.cyan_name = "M".repeat(24)
+  work.election.districts = List.filled_by(max_districts, at => "Much Wenlock on Marsh {at + 10}")
+  for at in 30..max_batches { work.election.batches[at].cyan = 100_000 }
+
+  tab = open_with(work)
+  tab.set_reduced_motion(true)
+  for width in [360, 1280] {
+    tab.resize(width, 740)
+    expect tab.count(css(".frame:has(.tag:not(.election))")) == 12
+    expect text_of(tab, ".tag.election") == "Certain"
+    frames = tab.bounding_boxes(css(".frame"))
+    parts = tab.bounding_boxes(css(".frame > :not(.tags), .film li > button"))
+    expect parts.size == 6 * max_batches
+    for tag in tab.bounding_boxes(css(".tag")) {
+      expect frames.any(frame => is_within(tag, frame))
+      expect not parts.any(part => part.overlaps(tag))
+    }
+
+    expect not tab.overflows_horizontally(css("html, .frame, .tag"))
   }
 }
 

@@ -1,5 +1,6 @@
 // How the page puts the count into words.
 import ./caller { Returns, Standing, call }
+import ./calls { Tag }
 import ./election { Election, Race, Scoring }
 import ./night { Night }
 import ./story
@@ -186,5 +187,13 @@ pub fn desk_call(election: Election, night: Night, race: Race, now: Size) -> Tex
   match call(night.returns(race, now)) {
     :called(side) => "{election.candidate(side)}, at {clock(moment)}"
     else => "Tied, at {clock(moment)}"
+  }
+}
+
+pub fn tag_text(election: Election, tag: Tag) -> Text {
+  match tag {
+    :called(side) => "Called for {election.candidate(side)}"
+    :tied => "Tied"
+    :certain => "Certain"
   }
 }

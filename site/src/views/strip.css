@@ -1,4 +1,5 @@
-.film { display: grid; grid-template-columns: repeat(auto-fill, minmax(6.3rem, 1fr)); gap: 0.4rem 0 }
+/* If only the rows with tags were tall, a drag would resize them, and its gap would flicker. */
+.film { display: grid; grid-template-columns: repeat(auto-fill, minmax(6.3rem, 1fr)); grid-auto-rows: 1fr; gap: 0.4rem 0 }
 
 /* The rows belong to Sortable. Each is a length of film, with sprocket holes along both edges. */
 .film > :global(li) {
@@ -14,7 +15,7 @@
 
 .film > :global(li > button) { position: absolute; top: 11px; right: 3px; width: 1.5rem; height: 1.5rem; min-width: 0; min-height: 0; padding: 3px 3px 9px 9px; color: #94786d }
 
-.frame { display: grid; grid-template-rows: auto 1fr; height: 100%; padding: 0.2rem 0.35rem; border-radius: 3px; background: #2c1613; font-size: 0.75rem; line-height: 1.3 }
+.frame { display: grid; grid-template-rows: auto auto auto 1fr; height: 100%; padding: 0.2rem 0.35rem; border-radius: 3px; background: #2c1613; font-size: 0.75rem; line-height: 1.3 }
 .frame.counted { background: var(--paper); color: var(--ink); transition: background 0.6s }
 .frame.latest { box-shadow: 0 0 0 2px #ff5a40, 0 0 14px #ff3b22 }
 
@@ -28,3 +29,24 @@ strong { overflow-wrap: anywhere }
 .votes span { color: var(--tone) }
 .counted .votes span { color: var(--print-tone) }
 .split.sealed { background: #6b5550 }
+
+/* The tags take up a frame's spare height, so that the bars still line up along the film. */
+.tags { display: grid; grid-row: 4; align-content: end; gap: 2px; padding-block: 1px }
+
+.tag {
+  display: -webkit-box;
+  -webkit-box-orient: vertical;
+  -webkit-line-clamp: 2;
+  overflow: hidden;
+  overflow-wrap: anywhere;
+  padding: 0 0.3em;
+  border-radius: 2px;
+  background: var(--tone, #cdb3ab);
+  color: var(--ink);
+  font-size: 0.7rem;
+  font-weight: 700;
+  line-height: 1.25;
+}
+
+.counted .tag { background: var(--print-tone, #6b5550); color: white }
+.tags .tag.election { background: #c21807; color: white }

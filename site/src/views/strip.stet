@@ -1,12 +1,15 @@
 import icons { Icon }
 import extra/sortable { Sortable }
 import widgets/menus { Menu, MenuItem }
+import ../rules/calls { Tag }
 import ../rules/election { Batch, Kind }
 import ../rules/recipes { Recipe }
 import ../rules/words
 import ../state/darkroom
 import ../state/playback
 import ./line { HangButton }
+
+live tags = calls.tags(darkroom.election, darkroom.night, playback.moment, darkroom.is_sealed)
 
 // The batches, as the frames of a film that can be cut and spliced.
 pub view Strip() {
@@ -54,6 +57,7 @@ fn move_batch(move: sortable.Move<Int>) {
 
 fn district_name(batch: Batch) -> Text { darkroom.election.districts[batch.district] }
 
+// This leaves out the tags, or a drop would be announced with those that the batch had before it.
 fn batch_name(batch: Batch) -> Text { "{district_name(batch)} {batch.kind.name}" }
 
 view Frame(batch: Batch) {
@@ -73,7 +77,21 @@ view Frame(batch: Batch) {
     } else {
       <Split batch={batch}/>
     }
+    <div class="tags">
+      for at, tag in @tags[position] key at { <FrameTag tag={tag}/> }
+    </div>
   </div>
+}
+
+view FrameTag(tag: Tag) {
+  <p
+    class="tag"
+    class.amber={tag == :called(:amber)}
+    class.cyan={tag == :called(:cyan)}
+    class.election={tag == :certain}
+  >
+    {words.tag_text(darkroom.election, tag)}
+  </p>
 }
 
 view Split(batch: Batch) {

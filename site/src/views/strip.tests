@@ -11,7 +11,7 @@ test "each frame describes its batch" {
   expect text_of(tab, ".frame strong") == "South | North | North | South | North"
   expect text_of(tab, ".frame .kind") == "Country | Country | Town | Mail | Mail"
   expect film(tab) == "10 20 160 70 10"
-  expect text_of(tab, ".frame .cyan") == "110 | 60 | 40 | 10 | 10"
+  expect text_of(tab, ".votes .cyan") == "110 | 60 | 40 | 10 | 10"
   expect text_of(tab, ".counted .due") == "8:15 pm | 8:30 pm"
   bar = tab.attribute(css(".film li:nth-child(3) .split span"), "style") else ""
   expect bar.contains("80%")

@@ -71,4 +71,13 @@ pub fn hue(color: TestColor) -> Text {
 }
 
 // Names the batches on the film by Ann's ballots in them.
-pub fn film(tab: BrowserTab) -> Text { tab.texts(css(".frame .amber")).join(" ") }
+pub fn film(tab: BrowserTab) -> Text { tab.texts(css(".votes .amber")).join(" ") }
+
+// Each frame that has tags, as its time, district, kind and tags.
+pub fn tagged(tab: BrowserTab) -> List<Text> {
+  times = tab.texts(css(".frame .due"))
+  tab.texts(css(".frame:has(.tag) .due")).map(time => {
+    position = times.find(time) else panic("a tagged frame is a frame")
+    tab.texts(css(".film li:nth-child({position + 1}) :is(.due, strong, .kind, .tag)")).join(", ")
+  })
+}

@@ -1,0 +1,120 @@
+import json
+import test_tabs { BrowserTab, css, wait }
+import ../rules/election { Election, Votes }
+import ../rules/fixtures { north_and_south, weighted_sample }
+import ../rules/work { Work }
+import ./visit { open_sample, open_with, tagged, text_of }
+
+with test_tabs
+
+const sample_tags: List<Text> = [
+  "8:15 pm, Latent Moor, Country, Called for Indigo",
+  "10:15 pm, Shutterby, Town, Called for Indigo",
+  "12:30 am, Fogmere, Mail, Called for Indigo",
+  "1:00 am, Dodgeburn, Mail, Called for Marigold",
+  "1:15 am, Halide Bay, Mail, Called for Marigold",
+  "1:30 am, Fixmouth, Mail, Called for Marigold, Certain",
+  "1:45 am, Grainford, Mail, Called for Marigold",
+  "2:00 am, Loupe Valley, Mail, Called for Marigold",
+]
+
+test "a first visit tags eight calls, ahead of the count too, whichever race is watched" {
+  set_time_limit(2m)
+  tab = open_sample()
+  expect text_of(tab, ".clock") == "11:00 pm" and tagged(tab) == sample_tags
+  expect tab.texts(css(".tag.cyan")) == List.filled(3, "Called for Indigo")
+  expect tab.texts(css(".tag.amber")) == List.filled(5, "Called for Marigold")
+  tab.click(css(".label", text: "Grainford"))
+  expect text_of(tab, ".race") == "Grainford only" and tagged(tab) == sample_tags
+}
+
+test "a tag follows a move, and Undo puts it back" {
+  set_time_limit(2m)
+  tab = open_sample()
+  tab.press_in("Move Latent Moor town", "space")
+  tab.press("left")
+  tab.press("space")
+  expect tagged(tab) == ["8:30 pm, Latent Moor, Country, Called for Indigo"] + sample_tags[1..]
+  tab.click("Undo")
+  expect tagged(tab) == sample_tags
+}
+
+test "in the reversed sample, the election is certain on a batch that calls no district" {
+  set_time_limit(2m)
+  tab = open_sample()
+  tab.click("Reverse")
+  frames = tagged(tab)
+  expect frames.size == 9 and frames[0] == "9:30 pm, Fixmouth, Town, Called for Marigold"
+  expect frames.has("1:00 am, Fogmere, Town, Certain")
+  expect frames.has("1:15 am, Fogmere, Country, Called for Indigo")
+}
+
+test "a change to Most seats moves Certain, and no district's tag" {
+  set_time_limit(2m)
+  tab = open_sample()
+  tab.store(:local, "darkroom", json.encode(Work { election: weighted_sample() }))
+  var expected = sample_tags
+  expected[2] = "12:30 am, Fogmere, Mail, Called for Indigo, Certain"
+  expected[5] = "1:30 am, Fixmouth, Mail, Called for Marigold"
+  expect tagged(tab) == expected
+}
+
+fn open_north_and_south(last_for_cyd: Votes) -> BrowserTab {
+  open_with(Work { election: north_and_south(3, [(0, 60, 40), (1, 30, 10), (1, 0, last_for_cyd)]) })
+}
+
+test "a tied district's last batch says Tied" {
+  expect tagged(open_north_and_south(20)) == [
+    "8:15 pm, North, Town, Called for Ann",
+    "8:30 pm, South, Town, Certain",
+    "8:45 pm, South, Town, Tied",
+  ]
+}
+
+test "a tied election is Certain too" {
+  expect tagged(open_north_and_south(21))
+    == ["8:15 pm, North, Town, Called for Ann", "8:45 pm, South, Town, Called for Cyd, Certain"]
+}
+
+test "a screen reader finds the tags in their batch's item, after its ballots" {
+  set_time_limit(2m)
+  tab = open_north_and_south(21)
+  expect text_of(tab, ".film li:last-child :is(.votes, .tag)")
+    == "0 to 21 | Called for Cyd | Certain"
+  expect tab.count(css(".tag[aria-hidden], [aria-hidden] .tag")) == 0
+}
+
+test "with No peeking, a batch has its tags only once it's counted" {
+  set_time_limit(2m)
+  tab = open_sample()
+  tab.click("No peeking")
+  for (moment, shown) in [(12, 2), (17, 2), (18, 3), (21, 5), (22, 6), (24, 8), (0, 0)] {
+    tab.type("Time of night", "{moment}")
+    expect tagged(tab) == sample_tags[..shown]
+  }
+
+  tab.click("No peeking")
+  expect tagged(tab) == sample_tags
+}
+
+test "the gap holds still while a dragged batch pushes a tagged one into the next row" {
+  set_time_limit(2m)
+  tab = open_sample()
+  tab.resize(360, 2600)
+  wait(1s)
+
+  // Shutterby town ends the third row of three, and has its only tag.
+  (film, shutterby) = (css(".film"), tab.bounding_box(css(".film li:nth-child(9)")))
+  third_row_end = shutterby.y + shutterby.height - tab.bounding_box(film).y
+  tab.point_at(film, 270.0, third_row_end + 50.0)
+  tab.pointer_down()
+  for rise in [-20.0, 10.0, 20.0, 40.0] {
+    gaps = [160.0, 161.0, 160.0].map(x => {
+      tab.point_at(film, x, third_row_end - rise)
+      wait(400ms)
+      tab.bounding_box(css(".film > li:not(:has(.frame))"))
+    })
+
+    expect gaps[0] == gaps[1] and gaps[1] == gaps[2]
+  }
+}
