@@ -34,3 +34,17 @@ pub fn tags(election: Election, night: Night, now: Size, is_sealed: Bool) -> Lis
     if is_sealed and position >= now { [] } else { tags_on(election, night, position) }
   })
 }
+
+// The next moment after `now` at which the watched race is decided, or a district that's in it.
+pub fn next_call(election: Election, night: Night, watched: Race, now: Size) -> Size? {
+  for position in now..night.end() {
+    is_stop = match watched {
+      :overall => not tags_on(election, night, position).is_empty()
+      :district(_) => verdict_brought(night, :ballots(watched), position) != :open
+    }
+
+    if is_stop { return position + 1 }
+  }
+
+  none
+}

@@ -197,3 +197,9 @@ pub fn tag_text(election: Election, tag: Tag) -> Text {
     :certain => "Certain"
   }
 }
+
+// The time of the next call would tell something of how the sealed ballots were cast.
+pub fn next_call_label(next: Size?, is_sealed: Bool) -> Text {
+  moment = next else return "No calls left"
+  if is_sealed { "Next call" } else { "Next call, at {clock(moment)}" }
+}

@@ -1,9 +1,8 @@
 import json
-import test_tabs { BrowserTab, css, wait }
-import ../rules/election { Election, Votes }
-import ../rules/fixtures { north_and_south, weighted_sample }
+import test_tabs { css, wait }
+import ../rules/fixtures { weighted_sample }
 import ../rules/work { Work }
-import ./visit { open_sample, open_with, tagged, text_of }
+import ./visit { open_north_and_south, open_sample, tagged, text_of }
 
 with test_tabs
 
@@ -57,10 +56,6 @@ test "a change to Most seats moves Certain, and no district's tag" {
   expected[2] = "12:30 am, Fogmere, Mail, Called for Indigo, Certain"
   expected[5] = "1:30 am, Fixmouth, Mail, Called for Marigold"
   expect tagged(tab) == expected
-}
-
-fn open_north_and_south(last_for_cyd: Votes) -> BrowserTab {
-  open_with(Work { election: north_and_south(3, [(0, 60, 40), (1, 30, 10), (1, 0, last_for_cyd)]) })
 }
 
 test "a tied district's last batch says Tied" {

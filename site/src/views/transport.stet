@@ -1,10 +1,14 @@
 import icons { Icon }
+import ../rules/calls
 import ../rules/words
 import ../state/darkroom
 import ../state/playback
 
 // The controls that move through the night.
 pub view Transport() {
+  live next_call =
+    calls.next_call(darkroom.election, darkroom.night, playback.race, playback.moment)
+
   <div class="transport" role="group" aria-label="The count">
     <button class="primary" on.click={playback.play_or_pause()}>
       if playback.is_playing {
@@ -27,6 +31,12 @@ pub view Transport() {
       on.input={playback.go_to(value)}
     />
     <Jump label="Next batch" to={playback.moment + 1}><Icon name={icons.chevron_right}/></Jump>
+    <Jump
+      label={words.next_call_label(@next_call, darkroom.is_sealed)}
+      to={@next_call else playback.moment}
+    >
+      <Icon name={icons.chevrons_right}/>
+    </Jump>
     <Jump label="Skip to the end" to={darkroom.night.end()}><Icon name={icons.skip_forward}/></Jump>
   </div>
 }

@@ -1,5 +1,7 @@
-import test_tabs { wait }
-import ./visit { open_small, tallies, text_of }
+import test_tabs { css, wait }
+import ./visit {
+  film, is_within, open_north_and_south, open_sample, open_small, stops, tallies, text_of,
+}
 
 with test_tabs
 
@@ -46,4 +48,75 @@ test "stepping by hand stops a running count" {
   tab.click("Next batch")
   wait(3s)
   expect text_of(tab, ".clock") == "8:45 pm"
+}
+
+const late_calls: List<Text> = ["12:30 am", "1:00 am", "1:15 am", "1:30 am", "1:45 am", "2:00 am"]
+
+test "Next call stops at each of the sample's calls, and changes no order or ballot" {
+  set_time_limit(2m)
+  tab = open_sample()
+  (order, saved) = (film(tab), tab.stored(:local, "darkroom"))
+  expect tab.is_enabled("Next call, at 12:30 am")
+  expect stops(tab) == late_calls
+  tab.click("Back to the start")
+  expect stops(tab) == ["8:15 pm", "10:15 pm"] + late_calls
+  expect film(tab) == order and tab.stored(:local, "darkroom") == saved and tab.is_disabled("Undo")
+}
+
+test "Next call pauses a running count" {
+  set_time_limit(2m)
+  tab = open_sample()
+  tab.click("Count")
+  tab.click("Next call, at 12:30 am")
+  wait(3s)
+  expect text_of(tab, ".transport .primary, .clock") == "Count | 12:30 am"
+}
+
+test "Next call stops where the election becomes certain, though no district is called" {
+  set_time_limit(2m)
+  tab = open_sample()
+  tab.click("Reverse")
+  tab.type("Time of night", "19")
+  expect text_of(tab, ".clock") == "12:45 am"
+  expect stops(tab) == ["1:00 am", "1:15 am", "1:30 am", "2:00 am"]
+}
+
+test "while a district is watched, Next call stops only for it" {
+  set_time_limit(2m)
+  tab = open_sample()
+  tab.click(css(".label", text: "Grainford"))
+  expect stops(tab) == ["1:45 am"]
+  tab.type("Time of night", "12")
+  tab.click(css(".label", text: "Shutterby"))
+  expect text_of(tab, ".clock") == "11:00 pm" and tab.is_disabled("No calls left")
+}
+
+test "Next call stops for a tie, and just once for a batch with two tags" {
+  set_time_limit(2m)
+  (last_for_cyd, times) = each((20, "8:30 pm, 8:45 pm"), (21, "8:45 pm"))
+  tab = open_north_and_south(last_for_cyd)
+  expect text_of(tab, ".clock") == "8:15 pm"
+  expect stops(tab).join(", ") == times
+}
+
+test "with No peeking, Next call keeps its time to itself, and makes the same stops" {
+  set_time_limit(2m)
+  tab = open_sample()
+  tab.click("No peeking")
+  tab.click("Next call")
+  expect text_of(tab, ".clock") == "12:30 am" and tab.count(css(".split.sealed")) == 6
+  expect stops(tab) == late_calls[1..]
+}
+
+test "the buttons and the slider share a line on a phone" {
+  set_time_limit(2m)
+  tab = open_small()
+  tab.resize(360, 740)
+  (bar, slider) = (tab.bounding_box(css(".transport")), tab.bounding_box("Time of night"))
+  buttons = tab.bounding_boxes(css(".transport .icon"))
+  expect buttons.size == 5
+  for button in buttons {
+    expect is_within(button, bar) and button.y < slider.y + slider.height
+    expect slider.y < button.y + button.height
+  }
 }

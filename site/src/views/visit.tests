@@ -1,8 +1,8 @@
 import json
 import test_tabs { BoundingBox, BrowserTab, TestColor, css, open_tab }
 import ../rules/caller { Side }
-import ../rules/election { Election }
-import ../rules/fixtures { small_election }
+import ../rules/election { Election, Votes }
+import ../rules/fixtures { north_and_south, small_election }
 import ../rules/handout { Handout }
 import ../rules/work { Work }
 
@@ -16,6 +16,11 @@ pub fn open_with(work: Work) -> BrowserTab {
 
 // Opens the small election, with two of its five batches counted.
 pub fn open_small() -> BrowserTab { open_with(Work { election: small_election() }) }
+
+// Ann takes North at once, and South is tied if Cyd has 20 in its last batch. Each has 3 seats.
+pub fn open_north_and_south(last_for_cyd: Votes) -> BrowserTab {
+  open_with(Work { election: north_and_south(3, [(0, 60, 40), (1, 30, 10), (1, 0, last_for_cyd)]) })
+}
 
 // A first visit, which opens the sample at 11:00 pm with nothing saved.
 pub fn open_sample() -> BrowserTab {
@@ -72,6 +77,26 @@ pub fn hue(color: TestColor) -> Text {
 
 // Names the batches on the film by Ann's ballots in them.
 pub fn film(tab: BrowserTab) -> Text { tab.texts(css(".votes .amber")).join(" ") }
+
+// The button is found by its place, since its name changes.
+pub fn next_call_button() -> Text { css(`.transport [aria-label="Next batch"] + button`) }
+
+// Presses Next call until it's disabled. Each time, its name and tip have to say where it will go.
+pub fn stops(tab: BrowserTab) -> List<Text> {
+  var times = List<Text>()
+  while not tab.is_disabled(next_call_button()) {
+    name = tab.name_of(next_call_button())
+    expect tab.attribute(next_call_button(), "data-tip") == name
+    tab.click(next_call_button())
+    time = text_of(tab, ".clock")
+    expect name == if tab.is_checked("No peeking") { "Next call" } else { "Next call, at {time}" }
+    expect not times.has(time)
+    times.push(time)
+  }
+
+  expect tab.name_of(next_call_button()) == "No calls left"
+  times
+}
 
 // Each frame that has tags, as its time, district, kind and tags.
 pub fn tagged(tab: BrowserTab) -> List<Text> {
