@@ -9,7 +9,7 @@ import ../rules/invent { invent }
 import ../rules/night { Night }
 import ../rules/recipes { Recipe }
 import ../rules/work { Print, Work }
-import ./visit { film, open_small, open_with, seat_tallies, tallies }
+import ./visit { film, next_call_button, open_small, open_with, seat_tallies, tallies }
 
 with test_tabs
 
@@ -55,7 +55,8 @@ fn colors(tab: BrowserTab, canvas: Str, points: [Point]) -> List<TestColor> {
 
 data Sight {
   words: Text,
-  // Where each candidate's color is used, and how long the bars on the film are.
+  next_call_tip: Text?,
+  // Where each candidate's color is used, and the film's bars, frames and tags.
   marks: List<List<BoundingBox>>,
   map: List<TestColor>,
   band: List<TestColor>,
@@ -65,7 +66,10 @@ data Sight {
 fn look(tab: BrowserTab, dots: [Point]) -> Sight {
   Sight {
     words: tab.screen(),
-    marks: [".amber", ".cyan", ".split, .split *"].map(mark => tab.bounding_boxes(css(mark))),
+    next_call_tip: tab.attribute(next_call_button(), "data-tip"),
+    marks: [".amber", ".cyan", ".split, .split *", ".frame, .tag"].map(
+      mark => tab.bounding_boxes(css(mark))
+    ),
     map: colors(tab, "#map", grid),
     band: colors(tab, ".scoreboard canvas", grid),
     dots: colors(tab, ".scoreboard canvas", dots),

@@ -5,7 +5,7 @@ import ../rules/election { Batch, Election }
 import ../rules/fixtures { small_election }
 import ../rules/handout { Handout }
 import ../rules/seats { Seats }
-import ./visit { film, seat_tallies, tallies, text_of }
+import ./visit { film, seat_tallies, stops, tagged, tallies, text_of }
 
 with test_tabs
 
@@ -210,4 +210,43 @@ test "every moment of an election by seats agrees with a plain recount" {
       none => "{winner(ann - cyd)} leads, for now"
     }
   }
+}
+
+fn is_certain(sacks: [Sack], seats: List<Seats>?, moment: Int) -> Bool {
+  prizes = seats else return recount(sacks, none, moment).sure_result() is not none
+  margins = seat_margins(sacks, prizes, moment)
+  margins.all(lead => winner(lead) == winner(margins[0]))
+}
+
+test "the tags, and Next call's stops for every race, agree with a plain recount" {
+  set_time_limit(5m)
+  sacks = each(dead_heat, split_decision, rout)
+  seats: List<Seats>? = each(none, [4, 2, 1])
+  var frames = List<Text>(), all_stops = List<Text>(), district_stops = List.filled(3, List<Text>())
+  for at, (district, _, _) in sacks {
+    var tags = List<Text>()
+    time = times[at + 1]
+    if call_by(sacks, district, sacks.size) is some((who, when)) and when == time {
+      tags.push(if who == "Tied" { "Tied" } else { "Called for {who}" })
+      district_stops[district].push(time)
+    }
+
+    if is_certain(sacks, seats, at + 1) and not is_certain(sacks, seats, at) {
+      tags.push("Certain")
+    }
+
+    if tags.is_empty() { continue }
+    frames.push("{time}, {districts[district]}, Town, {tags.join(", ")}")
+    all_stops.push(time)
+  }
+
+  tab = open_night(sacks, seats: seats)
+  expect tagged(tab) == frames and stops(tab) == all_stops
+  for district, name in districts {
+    tab.type("Time of night", "0")
+    tab.click(css(".label", text: name))
+    expect stops(tab) == district_stops[district]
+  }
+
+  expect tagged(tab) == frames
 }
