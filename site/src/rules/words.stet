@@ -191,6 +191,13 @@ pub fn desk_call(election: Election, night: Night, race: Race, now: Size) -> Tex
 }
 
 pub fn tag_text(election: Election, tag: Tag) -> Text {
+  claim result == match tag {
+    :called(:amber) => "Called for {election.amber_name}"
+    :called(:cyan) => "Called for {election.cyan_name}"
+    :tied => "Tied"
+    :certain => "Certain"
+  }
+
   match tag {
     :called(side) => "Called for {election.candidate(side)}"
     :tied => "Tied"
@@ -200,6 +207,12 @@ pub fn tag_text(election: Election, tag: Tag) -> Text {
 
 // The time of the next call would tell something of how the sealed ballots were cast.
 pub fn next_call_label(next: Size?, is_sealed: Bool) -> Text {
+  claim result == match next {
+    none => "No calls left"
+    some(_) if is_sealed => "Next call"
+    some(time) => "Next call, at {clock(time)}"
+  }
+
   moment = next else return "No calls left"
   if is_sealed { "Next call" } else { "Next call, at {clock(moment)}" }
 }
