@@ -57,20 +57,12 @@ fn tags_on(election: Election, night: Night, position: Size) -> List<Tag> {
   found
 }
 
-// Each batch's tags, in counting order. A sealed batch has none, as they'd tell how it was cast.
-pub fn tags(election: Election, night: Night, now: Size, is_sealed: Bool) -> List<List<Tag>> {
+// Each batch's tags, in counting order.
+pub fn tags(election: Election, night: Night) -> List<List<Tag>> {
   claim result.size == night.end()
-  claim every position, found in result {
-    if is_sealed and position >= now {
-      found.is_empty()
-    } else {
-      found == tags_due(election, night, position)
-    }
-  }
+  claim every position, found in result { found == tags_due(election, night, position) }
 
-  List.filled_by(night.end(), position => {
-    if is_sealed and position >= now { [] } else { tags_on(election, night, position) }
-  })
+  List.filled_by(night.end(), position => tags_on(election, night, position))
 }
 
 // So every district that's decided during the night has a tag, on a batch of its own.
@@ -83,18 +75,11 @@ pub proof fn a_district_is_decided_by_its_own_batch(night: Night, district: Size
   }
 }
 
-pub proof fn nothing_is_tagged_twice(
-  election: Election,
-  night: Night,
-  now: Size,
-  is_sealed: Bool,
-  first: Size,
-  second: Size,
-) {
+pub proof fn nothing_is_tagged_twice(election: Election, night: Night, first: Size, second: Size) {
   require first < second < night.end()
 
-  spec one = tags(election, night, now, is_sealed)[first]
-  spec other = tags(election, night, now, is_sealed)[second]
+  spec one = tags(election, night)[first]
+  spec other = tags(election, night)[second]
   claim not (one.has(:certain) and other.has(:certain))
   claim if night.order[first].district == night.order[second].district {
     one.all(tag => tag == :certain) or other.all(tag => tag == :certain)
@@ -114,7 +99,7 @@ proof fn a_call_so_far_is_no_spoiler(one: Night, other: Night, scoring: Scoring,
   a_race_stays_certain(other, scoring, now)
 }
 
-pub proof fn sealed_tags_are_no_spoiler(
+pub proof fn the_tags_so_far_are_no_spoiler(
   election: Election,
   one: Night,
   rigged: Election,
@@ -122,7 +107,7 @@ pub proof fn sealed_tags_are_no_spoiler(
   now: Size,
 ) {
   require election.seats == rigged.seats and look_alike(one, other, now)
-  claim tags(election, one, now, true) == tags(rigged, other, now, true)
+  claim tags(election, one)[..now] == tags(rigged, other)[..now]
 
   prove every position in 0..now {
     tags_due(election, one, position) == tags_due(rigged, other, position)

@@ -39,7 +39,7 @@ test "the tags and the stops are at the moments of certainty" (
     })
   }
 
-  expect tags(election, night, 0, false) == expected
+  expect tags(election, night) == expected
   for now in 0..=night.end() {
     for at, race in races {
       wanted: List<Size> = if race == :overall { moments } else { [moments[at]] }

@@ -15,13 +15,13 @@
 
 .film > :global(li > button) { position: absolute; top: 11px; right: 3px; width: 1.5rem; height: 1.5rem; min-width: 0; min-height: 0; padding: 3px 3px 9px 9px; color: #94786d }
 
-.frame { display: grid; grid-template-rows: auto auto auto 1fr; height: 100%; padding: 0.2rem 0.35rem; border-radius: 3px; background: #2c1613; font-size: 0.75rem; line-height: 1.3 }
+.frame { display: grid; grid-template-rows: auto auto 1fr; height: 100%; padding: 0.2rem 0.35rem; border-radius: 3px; background: #2c1613; font-size: 0.75rem; line-height: 1.3 }
 .frame.counted { background: var(--paper); color: var(--ink); transition: background 0.6s }
 .frame.latest { box-shadow: 0 0 0 2px #ff5a40, 0 0 14px #ff3b22 }
 
 strong { overflow-wrap: anywhere }
 .due { font-family: var(--typed); font-size: 0.7rem; opacity: 0.75 }
-.kind { display: flex; align-items: center; gap: 0.3em }
+.kind { display: flex; align-self: start; align-items: center; gap: 0.3em }
 
 .split { display: flex; height: 4px; margin: 2px 0; background: #3f94d6 }
 .split span { background: #ee9424 }
@@ -30,8 +30,8 @@ strong { overflow-wrap: anywhere }
 .counted .votes span { color: var(--print-tone) }
 .split.sealed { background: #6b5550 }
 
-/* The tags take up a frame's spare height, so that the bars still line up along the film. */
-.tags { display: grid; grid-row: 4; align-content: end; gap: 2px; padding-block: 1px }
+/* The tags go above the bar, so that the bars still line up along the film. */
+.tags { display: grid; grid-row: 4; gap: 2px }
 
 .tag {
   display: -webkit-box;

@@ -9,7 +9,7 @@ import ../state/darkroom
 import ../state/playback
 import ./line { HangButton }
 
-live tags = calls.tags(darkroom.election, darkroom.night, playback.moment, darkroom.is_sealed)
+live tags = calls.tags(darkroom.election, darkroom.night)
 
 // The batches, as the frames of a film that can be cut and spliced.
 pub view Strip() {
@@ -76,10 +76,11 @@ view Frame(batch: Batch) {
       <span class="votes">"{batch.size().with_commas()} sealed"</span>
     } else {
       <Split batch={batch}/>
+      // These would tell how a sealed batch was cast, just as its ballots would.
+      <div class="tags">
+        for at, tag in @tags[position] key at { <FrameTag tag={tag}/> }
+      </div>
     }
-    <div class="tags">
-      for at, tag in @tags[position] key at { <FrameTag tag={tag}/> }
-    </div>
   </div>
 }
 
