@@ -42,6 +42,7 @@ view Page() {
     <Guide/>
     <dialog.ConfirmDialog/>
     <toasts.ToastList/>
-    <tooltips.Tooltips/>
+    // An open tip keeps its words, so it has to close when the count passes the call that it names.
+    <tooltips.Tooltips key={playback.next_call}/>
   </div>
 }

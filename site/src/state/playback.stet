@@ -1,5 +1,6 @@
 // How far the night in the tray has got, and which race is being watched.
 import ../rules/bookmark { Bookmark }
+import ../rules/calls
 import ../rules/election { Race }
 import ./darkroom
 
@@ -33,6 +34,8 @@ pub live race: Race = match @chosen_district {
   some(index) if index < darkroom.election.districts.size => :district(index)
   else => :overall
 }
+
+pub live next_call = calls.next_call(darkroom.election, darkroom.night, @race, @moment)
 
 // Choosing the district that's already being watched goes back to the whole election.
 pub fn watch(district: Size?) {

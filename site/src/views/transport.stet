@@ -1,14 +1,10 @@
 import icons { Icon }
-import ../rules/calls
 import ../rules/words
 import ../state/darkroom
 import ../state/playback
 
 // The controls that move through the night.
 pub view Transport() {
-  live next_call =
-    calls.next_call(darkroom.election, darkroom.night, playback.race, playback.moment)
-
   <div class="transport" role="group" aria-label="The count">
     <button class="primary" on.click={playback.play_or_pause()}>
       if playback.is_playing {
@@ -32,8 +28,8 @@ pub view Transport() {
     />
     <Jump label="Next batch" to={playback.moment + 1}><Icon name={icons.chevron_right}/></Jump>
     <Jump
-      label={words.next_call_label(@next_call, darkroom.is_sealed)}
-      to={@next_call else playback.moment}
+      label={words.next_call_label(playback.next_call, darkroom.is_sealed)}
+      to={playback.next_call else playback.moment}
     >
       <Icon name={icons.chevrons_right}/>
     </Jump>

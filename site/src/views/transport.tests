@@ -1,6 +1,7 @@
-import test_tabs { css, wait }
+import test_tabs { css, role, wait }
 import ./visit {
-  film, is_within, open_north_and_south, open_sample, open_small, stops, tallies, text_of,
+  film, is_within, next_call_button, open_north_and_south, open_sample, open_small, stops, tallies,
+  text_of,
 }
 
 with test_tabs
@@ -70,6 +71,31 @@ test "Next call pauses a running count" {
   tab.click("Next call, at 12:30 am")
   wait(3s)
   expect text_of(tab, ".transport .primary, .clock") == "Count | 12:30 am"
+}
+
+test "Next call's tip doesn't go on naming a call that the count has passed" {
+  set_time_limit(2m)
+  tab = open_sample()
+  tab.click("Count")
+  tab.hover(next_call_button())
+  wait(1s)
+  expect tab.texts(role(:tooltip)) == ["Next call, at 12:30 am"]
+  wait(5s)
+  expect text_of(tab, ".clock") == "12:30 am"
+  expect not tab.texts(role(:tooltip)).has("Next call, at 12:30 am")
+
+  tab.click("Pause")
+  tab.hover(next_call_button())
+  wait(1s)
+  expect tab.texts(role(:tooltip)) == ["Next call, at 1:00 am"]
+}
+
+test "Next call keeps the focus from one press of a key to the next" {
+  set_time_limit(2m)
+  tab = open_sample()
+  tab.press_in(next_call_button(), "enter")
+  tab.press("enter")
+  expect text_of(tab, ".clock") == "1:00 am"
 }
 
 test "Next call stops where the election becomes certain, though no district is called" {
