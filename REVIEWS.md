@@ -67,3 +67,62 @@ I found no wrong count or call. These are the bugs, worst first.
   valid." The limit of 999,999 isn't on the form.
 - **Is color enough to tell two shortened tags apart?** For Alexandria Ocasio-Cortez and Alexandria
   Montgomery-Li, both read "Called for Alexandria…" at 360 pixels. The ticket allows shortening.
+
+## 2027-01-08, a second look, of eeef661
+
+The code is the same as above. I drove the built site in Chromium, and looked where that review didn't.
+
+- **Trick shots and prints.** In 150 random elections of up to seven batches, under both rules, the
+  shots offered and their goals were the best of every order. Show me met each goal, and the prints
+  that I then hung had the right leads, lead changes, final margin and "Certain at".
+- **The canvases.** I made 400 quick random moves, such as steps, shuffles, Undo and new elections.
+  After every ten, the map, the bands, the prints and their words matched a freshly loaded page.
+- **The map.** I laid out 4,000 islands of 5 to 12 districts. None panicked, and the middle of every
+  district's number was inside that district.
+- **Layout.** With the largest election, at every 12th width from 360 to 1500 pixels, no tag covered a
+  frame's words and nothing scrolled sideways. Bug 4 above also shows at widths such as 720 and 960.
+- I also tried Back with No peeking on, blocked storage, the first frames of a sealed link, sorting the
+  desk through a change of rule, Undo and composed text in a title, and numbers such as 1.500 and 1e3.
+
+I found no wrong count or call. These bugs are new, worst first.
+
+### 6. A click or a touch on a frame's handle misses it
+
+- **Input:** on a 390 by 800 phone, put a finger on the four dots of Latent Moor town's handle, and
+  drag down one row without resting first. Or click or tap the dots, and then another frame.
+- **Right:** the batch is lifted and moves. The dots are the only sign of where to take hold, and
+  `stet doc extra/sortable` gives a tap on the handle, and then on a place, as the way without dragging.
+- **Seen:** the finger scrolls the page by 145 pixels, and the order doesn't change. The click and the
+  tap do nothing, and the handle doesn't get the focus. All three lift the batch if they land 12 pixels
+  lower, where no handle is drawn. Dragging with a mouse and the keys are unaffected.
+
+### 7. After the browser resets its graphics, the pictures go blank, and then the map is drawn wrong
+
+- **Input:** on a first visit, have Chromium restart its GPU process, as a driver's reset does. I sent
+  the DevTools command `Browser.crashGpuProcess`. Then press Next batch, and Skip to the end.
+- **Right:** the same pictures as before. The browser gave all six canvases back, with `contextrestored`.
+- **Seen:** the tray, the band and both prints' maps and bands are blank. As the count goes on, the
+  island is drawn at half size in the tray's top left corner, away from its labels, with no paper and
+  none of the earlier grains. Previous batch mends the map, but the prints stay blank. No work is lost.
+
+### 8. In a short window, the teacher's form has no room for its fields, and loses its Cast button
+
+- **Input:** press Invent an election in a window of 455 by 216 pixels, which is a small laptop's at
+  300% zoom.
+- **Right:** a whole field can be seen, and "Cast these ballots" can be scrolled to.
+- **Seen:** the fields scroll in a slit 18 pixels high, less than one field. The button is cut off below
+  the form, and the wheel doesn't reach it, though the keyboard does. On a phone on its side, under
+  Most seats, the button shows, but the slit is 18 pixels at 568 by 270, and 42 at 640 by 280.
+
+### For the owner to decide
+
+- **Should the form ask before a new election replaces the teacher's own?** Press A surprise, and then
+  Cast these ballots. Nothing asks, and the only warning is about the line, if it has prints. After a
+  reload, the typed election is gone for good. A link asks before the same loss.
+- **Should Undo go back more than 200 steps?** README.md gives no limit. A print that was taken down
+  before 200 reorderings couldn't be brought back.
+- **Should the film work in a high-contrast theme?** With forced colors, counted and uncounted frames
+  look alike, and their outlines and bars vanish.
+- **Should prints be easier to tell apart?** Hang "Night 3", take down an earlier print and hang
+  another, and there are two of "Night 3". A title may also be cut off with no "…", as "Maximum
+  Marigold, by Mohammed" is at 1280 pixels.
