@@ -7,6 +7,7 @@ import ./visit { film, is_within, open_sample, tallies }
 with test_tabs
 
 const held = css(".film > .lifted")
+const gap = css(".film > li:not(:has(.frame))")
 
 fn nth_frame(place: Int) -> Text { css(".film > li:nth-child({place})") }
 
@@ -34,6 +35,11 @@ fn middle(box: BoundingBox) -> Point {
 fn point_to(tab: BrowserTab, point: Point) {
   page = tab.bounding_box(css("html"))
   tab.point_at(css("html"), point.x - page.x, point.y - page.y)
+}
+
+fn slide_finger_to(tab: BrowserTab, point: Point) {
+  page = tab.bounding_box(css("html"))
+  tab.finger_move(css("html"), point.x - page.x, point.y - page.y)
 }
 
 // A held frame may be tilted a little.
@@ -70,4 +76,60 @@ test "Latent Moor town shows in its gap when the keys move it on a scrolled page
   tab.press("escape")
   wait(1s)
   expect tab.bounding_box(nth_frame(2)) == second and film(tab).starts_with("512 304 688 ")
+}
+
+// Each is a window's width, a place on the film, and how far down the window that frame is put.
+fn each_scene() -> (Int, Int, F64) { each((1280, 23, 200.0), (720, 1, 450.0), (360, 14, 560.0)) }
+
+fn open_scene(width: Int, place: Int, height: F64) -> BrowserTab {
+  tab = open_sample()
+  tab.resize(width, 740)
+  scroll(tab, css("h1"), (tab.bounding_box(nth_frame(place)).y - height).round())
+  tab
+}
+
+type Grip = mouse | finger
+
+test "a dragged batch follows the mouse or the finger, however the page is scrolled or scrolls" {
+  set_time_limit(5m)
+  (width, place, height) = each_scene()
+  grip = each(Grip.mouse, Grip.finger)
+  tab = open_scene(width, place, height)
+  frame = tab.bounding_box(nth_frame(place))
+  if grip == :mouse {
+    point_to(tab, middle(frame))
+    tab.pointer_down()
+  } else {
+    tab.finger_down(nth_frame(place), frame.width / 2.0, frame.height / 2.0)
+    wait(1s)
+  }
+
+  // The page scrolls by itself while a batch is held at the window's top or bottom.
+  for (y, is_at_edge) in [(370.0, false), (735.0, true), (300.0, false), (5.0, true)] {
+    (point, before) = (Point { x: 100.0 + y / 4.0, y }, scrolled(tab))
+    if grip == :mouse { point_to(tab, point) } else { slide_finger_to(tab, point) }
+    expect_held_at(tab, point)
+    if is_at_edge { expect scrolled(tab) != before }
+  }
+
+  if grip == :mouse {
+    point_to(tab, middle(frame))
+    scroll(tab, held, 120.0)
+    expect_held_at(tab, middle(frame))
+  }
+}
+
+test "a batch that the keys lift stays in its gap, however the page is scrolled or scrolls" {
+  set_time_limit(5m)
+  (width, place, height) = each_scene()
+  tab = open_scene(width, place, height)
+  tab.focus(css(".film > li:nth-child({place}) > button"))
+  for (key, distance) in [("space", 60.0), ("right", -90.0), ("down", 40.0), ("up", -30.0)] {
+    tab.press(key)
+    wait(1s)
+    expect_held_at(tab, middle(tab.bounding_box(gap)))
+    expect 0.0 < middle(tab.bounding_box(held)).y < 740.0
+    scroll(tab, held, distance)
+    expect_held_at(tab, middle(tab.bounding_box(gap)))
+  }
 }
