@@ -4,7 +4,6 @@
 /* The rows belong to Sortable. Each is a length of film, with sprocket holes along both edges. */
 .film > :global(li) {
   --holes: linear-gradient(90deg, transparent 25%, #6b3a2c 25% 75%, transparent 75%);
-  position: relative;
   display: block;
   margin: 0;
   padding: 11px 3px;
@@ -12,6 +11,9 @@
   border-radius: 0;
   background: var(--holes) 0 3px / 12.5% 5px repeat-x, var(--holes) 0 calc(100% - 3px) / 12.5% 5px repeat-x #050202;
 }
+
+/* Sortable fixes a lifted row to the window, and any other position would scroll it away. */
+.film > :global(li:not(.lifted)) { position: relative }
 
 .film > :global(li > button) { position: absolute; top: 11px; right: 3px; width: 1.5rem; height: 1.5rem; min-width: 0; min-height: 0; padding: 3px 3px 9px 9px; color: #94786d }
 
