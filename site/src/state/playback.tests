@@ -1,0 +1,98 @@
+// With No peeking on, a change of election shows no counted batch until someone counts it afresh.
+import test_tabs { BrowserTab, css, role, wait }
+import ../rules/sample { sample }
+import ../views/visit { link_to, open_sample, tallies, text_of }
+
+with test_tabs
+
+fn count_of(tab: BrowserTab) -> Text { "{text_of(tab, ".clock")} | {tallies(tab)}" }
+
+fn give_marigold_one_town_ballot_in_halide_bay(tab: BrowserTab) {
+  tab.click(role(:button, "Invent an election"))
+  if tab.is_checked("No peeking") { tab.click("Show them") }
+  tab.type("District 1 batch 1 orange ballots", "1")
+  tab.click("Cast these ballots")
+}
+
+test "Redo doesn't bring back the count of a sealed election" {
+  set_time_limit(2m)
+  tab = open_sample()
+  tab.click("No peeking")
+  give_marigold_one_town_ballot_in_halide_bay(tab)
+  tab.click("Skip to the end")
+  tab.click("Undo")
+  expect count_of(tab) == "8:00 pm | 0 | 0 | 56,064"
+  tab.click("Redo")
+  expect count_of(tab) == "8:00 pm | 0 | 0 | 53,647"
+  expect text_of(tab, ".headline") == "Nothing counted yet"
+  expect tab.count(css(".split.sealed")) == 24
+}
+
+test "without No peeking, Undo and Redo of an election keep the clock" {
+  set_time_limit(2m)
+  tab = open_sample()
+  give_marigold_one_town_ballot_in_halide_bay(tab)
+  tab.click("Skip to the end")
+  tab.click("Undo")
+  expect count_of(tab) == "2:00 am | 30,638 | 25,426 | 0"
+  tab.click("Redo")
+  expect count_of(tab) == "2:00 am | 28,221 | 25,426 | 0"
+}
+
+test "a sealed link to an election that a projector once counted doesn't show its result there" {
+  set_time_limit(2m)
+  projector = open_sample()
+  projector.click("Skip to the end")
+  desk = open_sample()
+  desk.click(role(:button, "Invent an election"))
+  desk.click("A surprise")
+  desk.click("Cast these ballots")
+  desk.click("No peeking")
+  wait(100ms)
+  expect text_of(projector, ".clock") == "8:00 pm"
+
+  desk.visit(link_to(sample, [], is_sealed: true))
+  always(
+    () => not projector.has_text(css("body"), "30,638"),
+    () => {
+      desk.click("Open it")
+      wait(1s)
+    },
+  )
+
+  for tab in [projector, desk] {
+    expect count_of(tab) == "8:00 pm | 0 | 0 | 56,064" and not tab.has_text(css("body"), "30,638")
+  }
+}
+
+test "a count that's running doesn't run on into another sealed election" {
+  set_time_limit(2m)
+  tab = open_sample()
+  tab.click("No peeking")
+  give_marigold_one_town_ballot_in_halide_bay(tab)
+  tab.click("Count")
+  wait(2s)
+  tab.click("Undo")
+  wait(2s)
+  expect count_of(tab) == "8:00 pm | 0 | 0 | 56,064"
+  tab.click("Count")
+  wait(1s)
+  expect count_of(tab) == "8:15 pm | 512 | 1,894 | 53,658"
+}
+
+test "a reorder is no change of election" {
+  set_time_limit(2m)
+  tab = open_sample()
+  tab.click("No peeking")
+  always(
+    () => text_of(tab, ".clock") == "11:00 pm",
+    () => {
+      tab.press_in("Move Latent Moor town", "space")
+      tab.press("left")
+      tab.press("space")
+      tab.click("Undo")
+    },
+  )
+
+  expect tab.is_enabled("Redo")
+}
