@@ -1,7 +1,12 @@
 // With No peeking on, a change of election shows no counted batch until someone counts it afresh.
+import json
+import random
 import test_tabs { BrowserTab, css, role, wait }
+import ../rules/election { Election }
+import ../rules/fixtures { small_election }
 import ../rules/sample { sample }
-import ../views/visit { link_to, open_sample, tallies, text_of }
+import ../rules/work { Work }
+import ../views/visit { link_to, open_sample, open_small, tallies, text_of }
 
 with test_tabs
 
@@ -95,4 +100,68 @@ test "a reorder is no change of election" {
   )
 
   expect tab.is_enabled("Redo")
+}
+
+type Way = form | link | undo | other_tab | while_hidden | while_asleep
+
+// Swaps between two elections, so every second change brings one back.
+fn swap_election(tab: BrowserTab, way: Way, is_sealed_too: Bool) {
+  place = if text_of(tab, ".race") == "Twoshire" { "Elsewhere" } else { "Twoshire" }
+  election = Election { ..small_election(), place }
+  match way {
+    :link => {
+      tab.visit(link_to(election, [], is_sealed: is_sealed_too))
+      tab.click("Open it")
+    }
+    :form => {
+      if is_sealed_too and not tab.is_checked("No peeking") { tab.click("No peeking") }
+      tab.click(role(:button, "Invent an election"))
+      if tab.is_visible("Show them") { tab.click("Show them") }
+      tab.type("Place", place)
+      tab.click("Cast these ballots")
+    }
+    :undo => {
+      if is_sealed_too and not tab.is_checked("No peeking") { tab.click("No peeking") }
+      tab.click(if tab.is_enabled("Redo") { "Redo" } else { "Undo" })
+    }
+    :other_tab | :while_hidden | :while_asleep => {
+      if way != :other_tab { tab.hide() }
+      if is_sealed_too {
+        tab.store(:local, "sealed", "true", is_heard: way != :while_asleep)
+      }
+
+      tab.store(:local, "darkroom", json.encode(Work { election }), is_heard: way != :while_asleep)
+      if way != :other_tab { tab.show() }
+    }
+  }
+
+  expect text_of(tab, ".race") == place
+}
+
+test "a sealed change of election starts from nothing, whatever was counted or changed before" {
+  set_time_limit(5m)
+  var rng = random.new(each(1, 2, 3))
+  tab = open_small()
+  for _ in 0..20 {
+    // The count is left alone, moved or set running, and the seal is left alone or lifted.
+    match rng.below(4) {
+      0 => tab.type("Time of night", "{1 + rng.below(5)}")
+      1 => tab.click(css(".transport .primary"))
+      else => {}
+    }
+
+    if rng.below(4) == 0 { tab.store(:local, "sealed", "false") }
+
+    has_history = tab.is_enabled("Undo") or tab.is_enabled("Redo")
+    way = if has_history and rng.below(2) == 0 {
+      Way.undo
+    } else {
+      Way.all.filter(it => it != :undo)[rng.below(Way.all.size - 1)]
+    }
+
+    swap_election(tab, way, rng.below(2) == 0)
+    if tab.is_checked("No peeking") {
+      always(() => count_of(tab) == "8:00 pm | 0 | 0 | 500", () => wait(1s))
+    }
+  }
 }
