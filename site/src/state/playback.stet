@@ -65,6 +65,13 @@ pub fn replay(order: [Int]) {
   Window.scroll_to("top")
 }
 
+// A sealed election is counted afresh, even if it's the one that the bookmark was left in.
+task start_each_sealed_election_over {
+  restart on darkroom.election
+
+  if darkroom.is_sealed { go_to(0) }
+}
+
 task count_batches {
   run while @is_playing
 
