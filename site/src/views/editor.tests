@@ -157,6 +157,44 @@ test "the form asks before it replaces any election but the one that it was open
   expect text_of(tab, ".race") == "Mine" and not tab.is_visible("Cast these ballots")
 }
 
+test "a surprise asks before it replaces the teacher's own election, and Undo brings that back" {
+  set_time_limit(2m)
+  tab = open_sample()
+  open_editor(tab)
+  tab.type("Place", "Room 12")
+  tab.click("Cast these ballots")
+  expect text_of(tab, ".race") == "Room 12" and not tab.is_visible("Keep editing")
+  tab.click("Reverse")
+  order = film(tab)
+
+  open_editor(tab)
+  tab.click("A surprise")
+  (place, totals) = (tab.value("Place"), text_of(tab, ".totals"))
+  tab.click("Cast these ballots")
+  expect tab.is_visible("Replace the election of Room 12?")
+  tab.click("Keep editing")
+  expect tab.value("Place") == place and text_of(tab, ".totals") == totals
+  other = open_sample()
+  expect text_of(other, ".race") == "Room 12" and other.count(css(".print")) == 2
+
+  tab.click("Cast these ballots")
+  tab.click("Replace it")
+  expect text_of(tab, ".race") == place and tab.count(css(".print")) == 0
+  tab.click("Undo")
+  expect text_of(tab, ".race") == "Room 12" and tab.count(css(".print")) == 2
+  expect film(tab) == order
+}
+
+test "a first visit has no work to lose, so a surprise is cast with no question" {
+  set_time_limit(2m)
+  tab = open_sample()
+  open_editor(tab)
+  tab.click("A surprise")
+  place = tab.value("Place")
+  tab.click("Cast these ballots")
+  expect text_of(tab, ".race") == place and tab.count(css("dialog")) == 0
+}
+
 test "the form keeps an order and a print that were saved while it was open" {
   set_time_limit(2m)
   tab = open_small()
