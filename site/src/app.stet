@@ -17,6 +17,15 @@ import ./state/playback
 claim never uses darkroom.lift_seal except [playback.set_sealed]
 claim never uses playback.set_sealed except [Masthead]
 
+// A new election never replaces saved work without asking, whether it's from the form or a link.
+claim before darkroom.start_afresh(_) {
+  darkroom.has_saved_work() returned false or dialog.confirm(accept: "Replace it") returned true
+}
+
+claim before darkroom.open(handout) {
+  darkroom.loss_from(handout) returned none or dialog.confirm(accept: "Open it") returned true
+}
+
 view Page() {
   <div id="top" class="room dark">
     <Masthead/>

@@ -66,6 +66,11 @@ pub fn revise(revised: Election) { change(work => work.revise(revised)) }
 
 pub fn start_afresh(fresh: Election) { change(work => work = Work { election: fresh }) }
 
+pub fn has_saved_work() -> Bool {
+  catch_up()
+  @saved.found is not none
+}
+
 // A browser that has saved no work has none to lose.
 pub fn loss_from(handout: Handout) -> Loss? {
   catch_up()

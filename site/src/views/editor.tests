@@ -195,6 +195,79 @@ test "a first visit has no work to lose, so a surprise is cast with no question"
   expect text_of(tab, ".race") == place and tab.count(css("dialog")) == 0
 }
 
+const questions = css("dialog.confirm")
+
+// Leaves the form ready to cast an election of a place called Mine.
+fn start_over(tab: BrowserTab, start: Str) {
+  tab.click(start)
+
+  // A form that's refused asks nothing.
+  tab.type("Place", "")
+  tab.click("Cast these ballots")
+  expect tab.count(questions) == 0 and tab.count(css(".summary .danger")) == 1
+
+  tab.type("Place", "Mine")
+  if start == "A blank form" {
+    tab.type("Orange candidate", "Cats")
+    tab.type("Blue candidate", "Dogs")
+    tab.type("District 1 name", "Window")
+    for batch in 1..=3 { fill_batch(tab, "District 1 batch {batch}", "7", "2") }
+  }
+}
+
+type Saving = beforehand | meanwhile | while_asleep
+
+test "a form that was started over asks once about any saved work, and no changes nothing" {
+  set_time_limit(5m)
+  (start, saving, election) = each(
+    ("A blank form", Saving.beforehand, small_election()),
+    ("The sample", Saving.beforehand, sample),
+    ("A surprise", Saving.meanwhile, sample),
+    ("The sample", Saving.meanwhile, small_election()),
+    ("A surprise", Saving.while_asleep, small_election()),
+    ("The sample", Saving.while_asleep, sample),
+  )
+  saved =
+    json.encode(Work { election, order: [3], prints: [Print { id: 1, title: "Hung", order: [2] }] })
+
+  tab = open_sample()
+  if saving == :beforehand { tab.store(:local, "darkroom", saved) }
+  open_editor(tab)
+  start_over(tab, start)
+  if saving != :beforehand {
+    tab.store(:local, "darkroom", saved, is_heard: saving == :meanwhile)
+  }
+
+  totals = text_of(tab, ".totals")
+  for is_by_key in [false, true] {
+    tab.click("Cast these ballots")
+    expect tab.is_visible("Replace the election of {election.place}?")
+    if is_by_key { tab.press("escape") } else { tab.click("Keep editing") }
+    expect tab.count(questions) == 0 and tab.stored(:local, "darkroom") == saved
+    expect tab.value("Place") == "Mine" and text_of(tab, ".totals") == totals
+  }
+
+  tab.click("Cast these ballots")
+  tab.click("Replace it")
+  expect tab.count(css("dialog")) == 0 and text_of(tab, ".race") == "Mine"
+  tab.click("Undo")
+  expect tab.stored(:local, "darkroom") == saved
+}
+
+test "an election that's saved while the form's question is open brings no second question" {
+  set_time_limit(2m)
+  tab = open_small()
+  open_editor(tab)
+  tab.click("The sample")
+  tab.click("Cast these ballots")
+  theirs = json.encode(Work { election: Election { ..small_election(), place: "Theirs" } })
+  tab.store(:local, "darkroom", theirs, is_heard: each(true, false))
+  tab.click("Replace it")
+  expect tab.count(css("dialog")) == 0 and text_of(tab, ".race") == sample.place
+  tab.click("Undo")
+  expect tab.stored(:local, "darkroom") == theirs
+}
+
 test "the form keeps an order and a print that were saved while it was open" {
   set_time_limit(2m)
   tab = open_small()
