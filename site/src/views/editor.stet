@@ -42,10 +42,17 @@ pub view Editor(on.close) {
 
   fn may_replace() -> Bool {
     darkroom.catch_up()
-    if darkroom.election == @opened_on { return true }
+    detail = if darkroom.election != @opened_on {
+      "It was saved while this form was open, so the form doesn't have its changes."
+    } else if @is_new and darkroom.has_saved_work() {
+      "Its ballots, its counting order and any nights on the line will go."
+    } else {
+      return true
+    }
+
     await dialog.confirm(
       "Replace the election of {darkroom.election.place}?",
-      detail: "It was saved while this form was open, so the form doesn't have its changes.",
+      detail: detail,
       accept: "Replace it",
       decline: "Keep editing",
     )

@@ -38,6 +38,7 @@ test "a teacher invents an election from a blank form" {
   expect text_of(tab, ".summary p")
     == "Every night will end 8 to 11 | A new election clears the line."
   tab.click("Cast these ballots")
+  tab.click("Replace it")
   expect tallies(tab) == "0 | 0 | 19" and tab.count(css(".print")) == 0
   tab.click("Skip to the end")
   expect text_of(tab, ".race, .headline") == "Room 9 | Dogs wins"
