@@ -1,6 +1,6 @@
 // Taking hold of a batch, and seeing it while it's held. The film's styles lie over Sortable's own,
 // so these go by what's on the screen.
-import test_tabs { BoundingBox, BrowserTab, css, wait }
+import test_tabs { BoundingBox, BrowserTab, css, open_blank_tab, wait }
 import ../picture/shapes { Point }
 import ./visit { film, is_within, open_sample, tallies }
 
@@ -131,5 +131,81 @@ test "a batch that the keys lift stays in its gap, however the page is scrolled 
     expect 0.0 < middle(tab.bounding_box(held)).y < 740.0
     scroll(tab, held, distance)
     expect_held_at(tab, middle(tab.bounding_box(gap)))
+  }
+}
+
+fn open_on_phone() -> BrowserTab {
+  tab = open_blank_tab()
+  tab.add_touch_screen()
+  tab.resize(390, 800)
+  tab.visit("/")
+  tab.set_frame_rate(5)
+  scroll(tab, css("h1"), (tab.bounding_box(nth_frame(1)).y - 250.0).round())
+  tab
+}
+
+// The four dots fill a square 12 pixels wide, near the top right corner of their frame's row.
+fn on_dots(tab: BrowserTab, place: Int, across: F64, down: F64) -> Point {
+  row = tab.bounding_box(nth_frame(place))
+  Point { x: row.x + row.width - 18.0 + across, y: row.y + 14.0 + down }
+}
+
+fn right_half(tab: BrowserTab, place: Int) -> Point {
+  row = tab.bounding_box(nth_frame(place))
+  Point { x: row.x + row.width * 0.75, y: row.y + row.height / 2.0 }
+}
+
+fn put_finger_on(tab: BrowserTab, point: Point) {
+  page = tab.bounding_box(css("html"))
+  tab.finger_down(css("html"), point.x - page.x, point.y - page.y)
+}
+
+fn press_at(tab: BrowserTab, grip: Grip, point: Point) {
+  if grip == :mouse {
+    point_to(tab, point)
+    tab.pointer_down()
+    tab.pointer_up()
+  } else {
+    put_finger_on(tab, point)
+    tab.finger_up()
+  }
+}
+
+const with_latent_moor_town_fifth = "512 688 603 711 304 907 "
+
+test "a finger on Latent Moor town's dots drags it at once, and the page doesn't scroll" {
+  set_time_limit(2m)
+  tab = open_on_phone()
+  (before, frame) = (scrolled(tab), middle(tab.bounding_box(nth_frame(2))))
+  (from, to) = (on_dots(tab, 2, 6.0, 6.0), right_half(tab, 5))
+  put_finger_on(tab, from)
+  slide_finger_to(tab, to)
+  expect scrolled(tab) == before
+  expect_held_at(tab, Point { x: frame.x + to.x - from.x, y: frame.y + to.y - from.y })
+  tab.finger_up()
+  expect film(tab).starts_with(with_latent_moor_town_fifth) and scrolled(tab) == before
+}
+
+test "a swipe from the middle of a frame scrolls the page, and changes no order" {
+  set_time_limit(2m)
+  tab = open_on_phone()
+  (before, order) = (scrolled(tab), film(tab))
+  from = middle(tab.bounding_box(nth_frame(5)))
+  put_finger_on(tab, from)
+  slide_finger_to(tab, Point { ..from, y: from.y - 150.0 })
+  tab.finger_up()
+  expect scrolled(tab) > before + 100.0 and film(tab) == order and tab.count(held) == 0
+}
+
+test "a click on any of Latent Moor town's dots, and then on another frame, moves it there" {
+  set_time_limit(2m)
+  tab = open_scrolled(0.0)
+  for (across, down) in [(3.0, 3.0), (9.0, 3.0), (3.0, 9.0), (9.0, 9.0)] {
+    target = right_half(tab, 5)
+    press_at(tab, :mouse, on_dots(tab, 2, across, down))
+    press_at(tab, :mouse, target)
+    expect film(tab).starts_with(with_latent_moor_town_fifth)
+    tab.click("Undo")
+    wait(1s)
   }
 }
