@@ -209,3 +209,24 @@ test "a click on any of Latent Moor town's dots, and then on another frame, move
     wait(1s)
   }
 }
+
+test "every part of the dots lifts its batch, whether it's counted, uncounted or sealed" {
+  set_time_limit(5m)
+  (grip, is_sealed) = (each(Grip.mouse, Grip.finger), each(false, true))
+  tab = if grip == :mouse { open_scrolled(200.0) } else { open_on_phone() }
+  tab.type("Time of night", "2")
+  if is_sealed { tab.store(:local, "sealed", "true") }
+  scroll(tab, nth_frame(2), (tab.bounding_box(nth_frame(1)).y - 250.0).round())
+
+  // The first has a tag, the second is the latest to be counted, and the third is still to come.
+  for place in 1..=3 {
+    handle = tab.name_of(css(".film > li:nth-child({place}) > button"))
+    for (across, down) in [(0.5, 0.5), (11.5, 0.5), (6.0, 6.0), (0.5, 11.5), (11.5, 11.5)] {
+      press_at(tab, grip, on_dots(tab, place, across, down))
+      expect tab.name_of(css(".film > .lifted > button")) == handle
+      tab.press("escape")
+      wait(400ms)
+      expect tab.count(held) == 0
+    }
+  }
+}
