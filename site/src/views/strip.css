@@ -15,7 +15,8 @@
 /* Sortable fixes a lifted row to the window, and any other position would scroll it away. */
 .film > :global(li:not(.lifted)) { position: relative }
 
-.film > :global(li > button) { position: absolute; top: 11px; right: 3px; width: 1.5rem; height: 1.5rem; min-width: 0; min-height: 0; padding: 3px 3px 9px 9px; color: #94786d }
+/* The frame's time is translucent, which would put it over the handle, to take its presses. */
+.film > :global(li > button) { position: absolute; z-index: 1; top: 11px; right: 3px; width: 1.5rem; height: 1.5rem; min-width: 0; min-height: 0; padding: 3px 3px 9px 9px; color: #94786d }
 
 .frame { display: grid; grid-template-rows: auto auto 1fr; height: 100%; padding: 0.2rem 0.35rem; border-radius: 3px; background: #2c1613; font-size: 0.75rem; line-height: 1.3 }
 .frame.counted { background: var(--paper); color: var(--ink); transition: background 0.6s }
