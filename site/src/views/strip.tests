@@ -1,8 +1,9 @@
-import test_tabs { css, open_tab, role, wait }
-import ../rules/election { Election }
+import test_tabs { BrowserTab, css, open_tab, role, wait }
+import ../rules/election { Batch, Election }
 import ../rules/fixtures { small_election }
+import ../rules/sample { sample }
 import ../rules/work { Work }
-import ./visit { film, open_sample, open_small, open_with, tallies, text_of }
+import ./visit { film, is_within, open_sample, open_small, open_with, tallies, text_of }
 
 with test_tabs
 
@@ -99,4 +100,36 @@ test "the film shows the end of a long district name" {
 
   tab = open_with(Work { election })
   expect not tab.overflows_horizontally(css(".frame strong"))
+}
+
+// Each frame's counts are whole, inside it and clear of its tags, and can't be read as one number.
+fn expect_readable_counts(tab: BrowserTab) {
+  frames = tab.bounding_boxes(css(".frame"))
+  ambers = tab.bounding_boxes(css(".votes .amber"))
+  cyans = tab.bounding_boxes(css(".votes .cyan"))
+  tag_boxes = tab.bounding_boxes(css(".tag"))
+
+  // The counts are typed, so a comma is as wide as a digit.
+  digit = ambers[0].width / F64(tab.texts(css(".votes .amber"))[0].size)
+  for at, frame in frames {
+    (amber, cyan) = (ambers[at], cyans[at])
+    is_below = cyan.y >= amber.y + amber.height
+    expect is_below or cyan.x - (amber.x + amber.width) >= digit
+    for count in [amber, cyan] {
+      expect is_within(count, frame) and not tag_boxes.any(tag => tag.overlaps(count))
+    }
+  }
+
+  expect not tab.overflows_horizontally(css("html, .votes, .votes .amber, .votes .cyan"))
+}
+
+test "595,129 and 850,713 don't run together" {
+  set_time_limit(2m)
+  batches = sample.batches.map(batch => Batch { ..batch, amber: 595_129, cyan: 850_713 })
+  tab = open_with(Work { election: Election { ..sample, batches } })
+  expect tab.texts(css(".votes")) == List.filled(24, "595,129 to 850,713")
+  for width in [360, 375, 390, 720, 960, 1280] {
+    tab.resize(width, 800)
+    expect_readable_counts(tab)
+  }
 }
