@@ -1,5 +1,5 @@
 import test_tabs { BrowserTab, css, open_tab, role, wait }
-import ../rules/election { Batch, Election }
+import ../rules/election { Batch, Election, Votes }
 import ../rules/fixtures { small_election }
 import ../rules/sample { sample }
 import ../rules/work { Work }
@@ -129,6 +129,27 @@ test "595,129 and 850,713 don't run together" {
   tab = open_with(Work { election: Election { ..sample, batches } })
   expect tab.texts(css(".votes")) == List.filled(24, "595,129 to 850,713")
   for width in [360, 375, 390, 720, 960, 1280] {
+    tab.resize(width, 800)
+    expect_readable_counts(tab)
+  }
+}
+
+test "counts of any length can be told apart, at any width" {
+  set_time_limit(5m)
+  lengths: List<Votes> = [8, 88, 888, 8_888, 88_888, 888_888]
+  batches = List.filled_by(36, id => {
+    Batch { id, district: id / 6, kind: :town, amber: lengths[id / 6], cyan: lengths[id % 6] }
+  })
+
+  tab = open_with(Work { election: Election { ..sample, batches } })
+
+  // These narrow windows take a frame through all the widths that it can have.
+  for width in 360..=530 by 5 {
+    tab.resize(width, 800)
+    expect_readable_counts(tab)
+  }
+
+  for width in 600..=1920 by 120 {
     tab.resize(width, 800)
     expect_readable_counts(tab)
   }
