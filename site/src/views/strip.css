@@ -28,7 +28,7 @@ strong { overflow-wrap: anywhere }
 
 .split { display: flex; height: 4px; margin: 2px 0; background: #3f94d6 }
 .split span { background: #ee9424 }
-.votes { display: flex; flex-wrap: wrap; justify-content: space-between; font: 700 0.7rem / 1.3 var(--typed) }
+.votes { display: flex; flex-wrap: wrap; justify-content: space-between; column-gap: 1.5ch; font: 700 0.7rem / 1.3 var(--typed) }
 .votes span { color: var(--tone) }
 .counted .votes span { color: var(--print-tone) }
 .split.sealed { background: #6b5550 }
