@@ -369,3 +369,13 @@ test "the form's rule and seats fit a phone" {
     expect is_within(tab.bounding_box(css(part)), tab.bounding_box(css(".editor")))
   }
 }
+
+test "the form's question shows the widest place's name whole on a phone" {
+  set_time_limit(2m)
+  tab = open_with(Work { election: Election { ..small_election(), place: "W".repeat(24) } })
+  tab.resize(360, 740)
+  open_editor(tab)
+  tab.click("The sample")
+  tab.click("Cast these ballots")
+  expect not tab.overflows_horizontally(questions)
+}
