@@ -22,6 +22,7 @@
 }
 
 :root:has(:modal) { overflow: hidden }
+dialog.confirm { overflow-wrap: anywhere }
 
 /* Each side has a tone for the dark room, and a deeper one for paper. */
 .amber { --tone: #f7a93b; --print-tone: #9c4a00 }
