@@ -1,19 +1,19 @@
-import json
 import test_tabs { open_blank_tab }
 import ../rules/fixtures { small_election }
 import ../rules/invent { invent }
+import ../views/visit { Hearing, save_elsewhere, seal_elsewhere }
 
 with test_tabs
 
 // What a tab shows on coming back, after another has saved this.
-fn screen_after(work: Work, has_seal: Bool, is_heard: Bool) -> Text {
-  tab = open_blank_tab(browser: if is_heard { "awake" } else { "asleep" })
-  tab.store(:local, "darkroom", json.encode(Work { election: small_election() }))
+fn screen_after(work: Work, has_seal: Bool, hearing: Hearing) -> Text {
+  tab = open_blank_tab(browser: hearing.name)
+  save_elsewhere(tab, Work { election: small_election() })
   tab.visit("/")
   before = tab.screen()
   tab.hide()
-  tab.store(:local, "darkroom", json.encode(work), is_heard: is_heard)
-  tab.store(:local, "sealed", json.encode(has_seal), is_heard: is_heard)
+  save_elsewhere(tab, work, hearing: hearing)
+  seal_elsewhere(tab, has_seal, hearing: hearing)
   tab.show()
   expect tab.screen() != before
   tab.screen()
@@ -30,5 +30,5 @@ test "a tab that slept comes back showing the same as one that didn't" {
     ),
     (Work { election: invent(1) }, true),
   )
-  expect screen_after(work, has_seal, false) == screen_after(work, has_seal, true)
+  expect screen_after(work, has_seal, :slept_through) == screen_after(work, has_seal, :heard)
 }

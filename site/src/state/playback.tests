@@ -1,12 +1,13 @@
 // With No peeking on, a change of election shows no counted batch until someone counts it afresh.
-import json
 import random
 import test_tabs { BrowserTab, css, role, wait }
 import ../rules/election { Election }
 import ../rules/fixtures { small_election }
 import ../rules/sample { sample }
 import ../rules/work { Work }
-import ../views/visit { link_to, open_sample, open_small, tallies, text_of }
+import ../views/visit {
+  Hearing, link_to, open_sample, open_small, save_elsewhere, seal_elsewhere, tallies, text_of,
+}
 
 with test_tabs
 
@@ -102,13 +103,18 @@ test "a reorder is no change of election" {
   expect tab.is_enabled("Redo")
 }
 
-type Way = form | link | undo | other_tab | while_hidden | while_asleep
+type Swap = undo | form | link | elsewhere(hearing: Hearing, is_hidden: Bool)
+
+const swaps_but_undo: List<Swap> = [
+  :form, :link, :elsewhere(:heard, false), :elsewhere(:heard, true),
+  :elsewhere(:slept_through, true),
+]
 
 // Swaps between two elections, so every second change brings one back.
-fn swap_election(tab: BrowserTab, way: Way, is_sealed_too: Bool) {
+fn swap_election(tab: BrowserTab, swap: Swap, is_sealed_too: Bool) {
   place = if text_of(tab, ".race") == "Twoshire" { "Elsewhere" } else { "Twoshire" }
   election = Election { ..small_election(), place }
-  match way {
+  match swap {
     :link => {
       tab.visit(link_to(election, [], is_sealed: is_sealed_too))
       tab.click("Open it")
@@ -124,14 +130,11 @@ fn swap_election(tab: BrowserTab, way: Way, is_sealed_too: Bool) {
       if is_sealed_too and not tab.is_checked("No peeking") { tab.click("No peeking") }
       tab.click(if tab.is_enabled("Redo") { "Redo" } else { "Undo" })
     }
-    :other_tab | :while_hidden | :while_asleep => {
-      if way != :other_tab { tab.hide() }
-      if is_sealed_too {
-        tab.store(:local, "sealed", "true", is_heard: way != :while_asleep)
-      }
-
-      tab.store(:local, "darkroom", json.encode(Work { election }), is_heard: way != :while_asleep)
-      if way != :other_tab { tab.show() }
+    :elsewhere(hearing, is_hidden) => {
+      if is_hidden { tab.hide() }
+      if is_sealed_too { seal_elsewhere(tab, true, hearing: hearing) }
+      save_elsewhere(tab, Work { election }, hearing: hearing)
+      if is_hidden { tab.show() }
     }
   }
 
@@ -150,16 +153,16 @@ test "a sealed change of election starts from nothing, whatever was counted or c
       else => {}
     }
 
-    if rng.below(4) == 0 { tab.store(:local, "sealed", "false") }
+    if rng.below(4) == 0 { seal_elsewhere(tab, false) }
 
     has_history = tab.is_enabled("Undo") or tab.is_enabled("Redo")
-    way = if has_history and rng.below(2) == 0 {
-      Way.undo
+    swap = if has_history and rng.below(2) == 0 {
+      Swap.undo
     } else {
-      Way.all.filter(it => it != :undo)[rng.below(Way.all.size - 1)]
+      swaps_but_undo[rng.below(swaps_but_undo.size)]
     }
 
-    swap_election(tab, way, rng.below(2) == 0)
+    swap_election(tab, swap, rng.below(2) == 0)
     if tab.is_checked("No peeking") {
       always(() => count_of(tab) == "8:00 pm | 0 | 0 | 500", () => wait(1s))
     }

@@ -1,4 +1,3 @@
-import json
 import test_tabs { BrowserTab, css, open_tab, wait }
 import ../rules/election { Election }
 import ../rules/fixtures { small_election, weighted_sample }
@@ -6,7 +5,8 @@ import ../rules/invent { invent }
 import ../rules/sample { sample }
 import ../rules/work { Print, Work }
 import ../views/visit {
-  film, link_to, open_sample, open_small, open_with, seat_tallies, tallies, text_of,
+  each_hearing, film, has_saved, link_to, open_sample, open_small, open_with, save_elsewhere,
+  seal_elsewhere, seat_tallies, tallies, text_of,
 }
 
 with test_tabs
@@ -66,8 +66,8 @@ test "a sealed link isn't spoiled by a tab that was already open" {
 test "a sealed link isn't spoiled by a tab that slept while it was opened" {
   set_time_limit(2m)
   tab = open_tab("/")
-  tab.store(:local, "darkroom", json.encode(Work { election: small_election() }), is_heard: false)
-  tab.store(:local, "sealed", "true", is_heard: false)
+  save_elsewhere(tab, Work { election: small_election() }, hearing: :slept_through)
+  seal_elsewhere(tab, true, hearing: :slept_through)
   tab.click("Reverse")
   expect text_of(tab, ".race, .headline") == "Twoshire | Nothing counted yet"
 }
@@ -76,7 +76,7 @@ test "a link asks before it replaces work that was saved while the tab slept" {
   set_time_limit(2m)
   tab = open_tab("/")
   handout = Handout { election: small_election(), order: [], is_sealed: false }
-  tab.store(:local, "darkroom", json.encode(Work { election: invent(1) }), is_heard: false)
+  save_elsewhere(tab, Work { election: invent(1) }, hearing: :slept_through)
   tab.visit("/#{handout.code()}")
   expect tab.is_visible("Keep mine") and text_of(tab, ".race") == invent(1).place
 }
@@ -175,15 +175,15 @@ test "a link to the same election asks just when a night would be lost, and no c
   tab = open_small()
   for (mine, my_film) in orders {
     for (theirs, their_film) in orders {
-      saved = json.encode(Work { election: small_election(), order: mine, prints })
-      tab.store(:local, "darkroom", saved)
+      saved = Work { election: small_election(), order: mine, prints }
+      save_elsewhere(tab, saved)
       if their_film != my_film and hung_film != my_film {
         tab.click("Next batch")
         before = tab.screen()
         tab.visit(link_to(small_election(), theirs, is_sealed: true))
         expect tab.is_visible("Keep mine")
         tab.press("escape")
-        expect tab.screen() == before and tab.stored(:local, "darkroom") == saved
+        expect tab.screen() == before and has_saved(tab, saved)
         tab.visit(link_to(small_election(), theirs))
         tab.click("Open it")
       } else {
@@ -202,7 +202,7 @@ test "a yes to losing an order isn't a yes to losing an election that was saved 
   tab.visit(link_to(small_election(), [3]))
   expect tab.is_visible("Open this link's counting order?")
   theirs = Work { election: Election { ..small_election(), place: "Theirs" } }
-  tab.store(:local, "darkroom", json.encode(theirs), is_heard: each(true, false))
+  save_elsewhere(tab, theirs, hearing: each_hearing())
   tab.click("Open it")
   expect tab.is_visible("Open the election of Twoshire?") and text_of(tab, ".race") == "Theirs"
   tab.click("Open it")
@@ -215,7 +215,7 @@ test "a link asks about an order that was saved while the tab slept, or that cou
   tab.click("Hang on the line")
   if each(true, false) {
     reversed = Work { election: small_election(), order: [5, 4, 3, 2, 1] }
-    tab.store(:local, "darkroom", json.encode(reversed), is_heard: false)
+    save_elsewhere(tab, reversed, hearing: :slept_through)
   } else {
     tab.set_storage_full(true)
     tab.click("Reverse")

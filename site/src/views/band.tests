@@ -1,9 +1,8 @@
-import json
 import test_tabs { BrowserTab, css }
 import ../rules/election { Batch, Election, Name }
 import ../rules/fixtures { small_election }
 import ../rules/work { Print, Work }
-import ./visit { color_in, hue, is_within, open_small, open_with, tallies, text_of }
+import ./visit { color_in, hue, is_within, open_small, open_with, save_elsewhere, tallies, text_of }
 
 with test_tabs
 
@@ -112,7 +111,7 @@ test "every band shows both names whole and uncovered, wherever the moment of ce
     tab.resize(width, 800)
     for print in prints {
       expect_whole_names(tab, "#print-{print.id} .band", names)
-      tab.store(:local, "darkroom", json.encode(Work { election, order: print.order, prints }))
+      save_elsewhere(tab, Work { election, order: print.order, prints })
       tab.type("Time of night", "6")
       expect text_of(tab, ".scoreboard .certain") == times[print.id]
       expect_whole_names(tab, ".scoreboard .band", names)

@@ -1,5 +1,5 @@
 // Links and saved work, letter for letter as the page wrote them before an election could have
-// seats.
+// seats. The key in storage is spelled out here too, so that a change to it is noticed.
 import codec
 import test_tabs { BrowserTab, css, open_blank_tab, open_tab }
 import ./visit { text_of }

@@ -1,9 +1,8 @@
-import json
 import test_tabs { role }
 import ../rules/election { Batch, Election }
 import ../rules/fixtures { small_election }
 import ../rules/work { Work }
-import ./visit { open_small, open_with, text_of }
+import ./visit { open_small, open_with, save_elsewhere, text_of }
 
 with test_tabs
 
@@ -36,7 +35,7 @@ test "the desk gives each district's seats, and only while the election has them
   tab.click(role(:button, "Seats"))
   expect text_of(tab, "tbody td:nth-child(-n + 2)") == "South | 3 | North | 12"
 
-  tab.store(:local, "darkroom", json.encode(Work { election: small_election() }))
+  save_elsewhere(tab, Work { election: small_election() })
   expect text_of(tab, "th") == "District | Ann | Cyd | Lead | Uncounted | Call"
   expect text_of(tab, "tbody td:nth-child(-n + 2)") == "North | 20 | South | 10"
 }

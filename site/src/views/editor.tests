@@ -1,11 +1,11 @@
-import json
 import test_tabs { BrowserTab, css, open_tab, role, wait }
 import ../rules/election { Election }
 import ../rules/fixtures { north_and_south, small_election, weighted_sample }
 import ../rules/handout { Handout }
 import ../rules/work { Print, Work }
 import ./visit {
-  film, is_within, open_sample, open_small, open_with, seat_tallies, tallies, text_of,
+  Hearing, each_hearing, each_source, film, has_saved, is_within, open_sample, open_small,
+  open_with, save_elsewhere, saved_text, seat_tallies, tallies, text_of,
 }
 
 with test_tabs
@@ -131,8 +131,6 @@ test "a form that was left open doesn't erase ballots that were cast in another 
   expect film(other) == "10 20 999 70 10"
 }
 
-type Arrival = from_another_tab | while_asleep | by_link
-
 test "the form asks before it replaces any election but the one that it was opened on" {
   set_time_limit(2m)
   tab = open_small()
@@ -140,11 +138,9 @@ test "the form asks before it replaces any election but the one that it was open
   if each(false, true) { tab.click("The sample") }
   tab.type("Place", "Mine")
   election = Election { ..small_election(), place: "Theirs" }
-  saved = json.encode(Work { election })
-  match each(Arrival.from_another_tab, Arrival.while_asleep, Arrival.by_link) {
-    :from_another_tab => tab.store(:local, "darkroom", saved)
-    :while_asleep => tab.store(:local, "darkroom", saved, is_heard: false)
-    :by_link => {
+  match each_source() {
+    :other_tab(hearing) => save_elsewhere(tab, Work { election }, hearing: hearing)
+    :this_tab => {
       tab.visit("/#{Handout { election, order: [], is_sealed: false }.code()}")
       tab.click("Open it")
     }
@@ -216,35 +212,32 @@ fn start_over(tab: BrowserTab, start: Str) {
   }
 }
 
-type Saving = beforehand | meanwhile | while_asleep
-
 test "a form that was started over asks once about any saved work, and no changes nothing" {
   set_time_limit(5m)
-  (start, saving, election) = each(
-    ("A blank form", Saving.beforehand, small_election()),
-    ("The sample", Saving.beforehand, sample),
-    ("A surprise", Saving.meanwhile, sample),
-    ("The sample", Saving.meanwhile, small_election()),
-    ("A surprise", Saving.while_asleep, small_election()),
-    ("The sample", Saving.while_asleep, sample),
+
+  // With no hearing, the work is saved before the form opens.
+  (start, meanwhile, election) = each<(Text, Hearing?, Election)>(
+    ("A blank form", none, small_election()),
+    ("The sample", none, sample),
+    ("A surprise", Hearing.heard, sample),
+    ("The sample", Hearing.heard, small_election()),
+    ("A surprise", Hearing.slept_through, small_election()),
+    ("The sample", Hearing.slept_through, sample),
   )
-  saved =
-    json.encode(Work { election, order: [3], prints: [Print { id: 1, title: "Hung", order: [2] }] })
+  saved = Work { election, order: [3], prints: [Print { id: 1, title: "Hung", order: [2] }] }
 
   tab = open_sample()
-  if saving == :beforehand { tab.store(:local, "darkroom", saved) }
+  if meanwhile is none { save_elsewhere(tab, saved) }
   open_editor(tab)
   start_over(tab, start)
-  if saving != :beforehand {
-    tab.store(:local, "darkroom", saved, is_heard: saving == :meanwhile)
-  }
+  if meanwhile is some(hearing) { save_elsewhere(tab, saved, hearing: hearing) }
 
   totals = text_of(tab, ".totals")
   for is_by_key in [false, true] {
     tab.click("Cast these ballots")
     expect tab.is_visible("Replace the election of {election.place}?")
     if is_by_key { tab.press("escape") } else { tab.click("Keep editing") }
-    expect tab.count(questions) == 0 and tab.stored(:local, "darkroom") == saved
+    expect tab.count(questions) == 0 and has_saved(tab, saved)
     expect tab.value("Place") == "Mine" and text_of(tab, ".totals") == totals
   }
 
@@ -252,7 +245,7 @@ test "a form that was started over asks once about any saved work, and no change
   tab.click("Replace it")
   expect tab.count(css("dialog")) == 0 and text_of(tab, ".race") == "Mine"
   tab.click("Undo")
-  expect tab.stored(:local, "darkroom") == saved
+  expect has_saved(tab, saved)
 }
 
 test "an election that's saved while the form's question is open brings no second question" {
@@ -261,12 +254,12 @@ test "an election that's saved while the form's question is open brings no secon
   open_editor(tab)
   tab.click("The sample")
   tab.click("Cast these ballots")
-  theirs = json.encode(Work { election: Election { ..small_election(), place: "Theirs" } })
-  tab.store(:local, "darkroom", theirs, is_heard: each(true, false))
+  theirs = Work { election: Election { ..small_election(), place: "Theirs" } }
+  save_elsewhere(tab, theirs, hearing: each_hearing())
   tab.click("Replace it")
   expect tab.count(css("dialog")) == 0 and text_of(tab, ".race") == sample.place
   tab.click("Undo")
-  expect tab.stored(:local, "darkroom") == theirs
+  expect has_saved(tab, theirs)
 }
 
 test "the form keeps an order and a print that were saved while it was open" {
@@ -276,7 +269,7 @@ test "the form keeps an order and a print that were saved while it was open" {
   fill_batch(tab, "District 1 batch 1", "999", "1")
   print = Print { id: 1, title: "Theirs", order: [] }
   theirs = Work { election: small_election(), order: [3], prints: [print] }
-  tab.store(:local, "darkroom", json.encode(theirs))
+  save_elsewhere(tab, theirs)
   tab.click("Cast these ballots")
   expect film(tab) == "999 10 20 70 10" and text_of(tab, ".final dd") == "1,109 | 191"
 }
@@ -332,7 +325,7 @@ test "choosing Most seats keeps every order and recounts the line, and Undo take
 test "the form refuses seats that aren't from 1 to 99, names the district and changes nothing" {
   set_time_limit(2m)
   tab = open_with(Work { election: weighted_sample() })
-  saved = tab.stored(:local, "darkroom")
+  saved = saved_text(tab)
   open_editor(tab)
   for entry in ["0", "100", "1.5", "two", ""] {
     tab.type("District 6 seats", entry)
@@ -340,7 +333,7 @@ test "the form refuses seats that aren't from 1 to 99, names the district and ch
     expect text_of(tab, ".summary .danger")
       == "Fogmere needs a whole number of seats, from 1 to 99."
     expect tab.attribute("District 6 seats", "aria-invalid") == "true"
-    expect tab.stored(:local, "darkroom") == saved
+    expect saved_text(tab) == saved
   }
 
   tab.type("District 6 seats", "99")

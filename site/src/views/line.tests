@@ -3,7 +3,9 @@ import test_tabs { BrowserTab, css, open_tab }
 import ../rules/fixtures { north_and_south, one_seat_each, small_election, weighted_sample }
 import ../rules/sample { first_work }
 import ../rules/work { Work, max_prints }
-import ./visit { color_in, film, hue, open_small, open_with, text_of }
+import ./visit {
+  color_in, film, hue, open_small, open_with, save_elsewhere, saved_text, seal_elsewhere, text_of,
+}
 import ../picture/island { Island, map_height }
 
 with test_tabs
@@ -81,7 +83,7 @@ test "a tab that slept through another's work doesn't erase it" {
     prints: [Print { id: 1, title: "Theirs", order: [3] }],
   }
 
-  tab.store(:local, "darkroom", json.encode(theirs), is_heard: false)
+  save_elsewhere(tab, theirs, hearing: :slept_through)
   tab.click(each("Reverse", "Undo", "Redo"))
   tab.reload()
   expect tab.count(css(".print")) == 1
@@ -115,7 +117,7 @@ test "a title is kept even if its field still has the focus" {
     :close => tab.close()
     :reload => tab.reload()
     // Another tab's No peeking puts the line away.
-    :seal => for switch in ["true", "false"] { tab.store(:local, "sealed", switch) }
+    :seal => for is_sealed in [true, false] { seal_elsewhere(tab, is_sealed) }
   }
 
   expect open_tab("/").value(css(".print input")) == "Ours"
@@ -130,7 +132,7 @@ test "a title is saved at every key, and Undo takes back one visit to it" {
     tab.press_in(field, "end")
     for key in keys {
       tab.press(key)
-      saved = json.decode<Work>(tab.stored(:local, "darkroom") else "")
+      saved = json.decode<Work>(saved_text(tab) else "")
       expect saved.prints[0].title == tab.value(field)
     }
 
@@ -156,7 +158,7 @@ test "the prints of an election by seats are in seats, and end with both seats a
   expect text_of(tab, "#print-2 dd")
     == "2 seats | 3 seats | 1 | 5 seats | 3 seats | 30,638 | 25,426"
 
-  tab.store(:local, "darkroom", json.encode(Work { ..first_work(), election: weighted_sample() }))
+  save_elsewhere(tab, Work { ..first_work(), election: weighted_sample() })
   expect text_of(tab, ".print .certain") == "Certain at 1:45 am | Certain at 12:45 am"
   expect text_of(tab, ".final dd") == "5 seats | 7 seats | 5 seats | 7 seats"
 }

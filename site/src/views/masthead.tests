@@ -2,7 +2,9 @@ import test_tabs { BrowserTab, TestColor, css, role }
 import ../rules/election { Batch, Election }
 import ../rules/fixtures { small_election }
 import ../rules/work { Print, Work }
-import ./visit { color_in, open_sample, open_small, open_with, tallies, text_of }
+import ./visit {
+  color_in, each_source, open_sample, open_small, open_with, seal_elsewhere, tallies, text_of,
+}
 
 with test_tabs
 
@@ -68,25 +70,22 @@ test "the teacher's form asks before it shows sealed ballots" {
   expect not tab.is_visible(question) and tab.count(css(".editor")) == 1
 }
 
-type Sealing = unsealed | by_switch | in_another_tab | while_asleep
-
 test "the form opens unasked just when no batch is sealed, at any moment and however it was sealed" {
   set_time_limit(5m)
-  sealing = each(Sealing.by_switch, Sealing.in_another_tab, Sealing.while_asleep, Sealing.unsealed)
+  sealed_by = if each(true, false) { some(each_source()) } else { none }
   tab = open_small()
   for moment in 0..=5 {
-    tab.store(:local, "sealed", "false")
+    seal_elsewhere(tab, false)
     tab.type("Time of night", "{moment}")
     count = tallies(tab)
-    match sealing {
-      :unsealed => {}
-      :by_switch => tab.click("No peeking")
-      :in_another_tab => tab.store(:local, "sealed", "true")
-      :while_asleep => tab.store(:local, "sealed", "true", is_heard: false)
+    match sealed_by {
+      none => {}
+      some(:this_tab) => tab.click("No peeking")
+      some(:other_tab(hearing)) => seal_elsewhere(tab, true, hearing: hearing)
     }
 
     tab.click(invent_button)
-    if sealing != :unsealed and moment < 5 {
+    if sealed_by is not none and moment < 5 {
       expect tab.is_visible(question) and tab.count(css(".editor")) == 0
       tab.press("escape")
       expect not tab.is_visible(question) and tab.count(css(".editor")) == 0
@@ -97,6 +96,6 @@ test "the form opens unasked just when no batch is sealed, at any moment and how
     expect text_of(tab, ".totals") == "Every night will end 270 to 230"
     tab.click("Cancel")
     expect tab.is_focused(invent_button)
-    expect tallies(tab) == count and tab.is_checked("No peeking") == (sealing != :unsealed)
+    expect tallies(tab) == count and tab.is_checked("No peeking") == (sealed_by is not none)
   }
 }

@@ -1,5 +1,4 @@
 // With No peeking on, the page has to look the same however the uncounted ballots were cast.
-import json
 import test_tabs { BoundingBox, BrowserTab, TestColor, css, wait }
 import ../picture/shapes { Point }
 import ../rules/caller { Side }
@@ -9,7 +8,9 @@ import ../rules/invent { invent }
 import ../rules/night { Night }
 import ../rules/recipes { Recipe }
 import ../rules/work { Print, Work }
-import ./visit { film, next_call_button, open_small, open_with, seat_tallies, tallies }
+import ./visit {
+  film, next_call_button, open_small, open_with, save_elsewhere, seat_tallies, tallies,
+}
 
 with test_tabs
 
@@ -206,9 +207,6 @@ test "a sealed count starts from nothing when just the seats change" {
   tab = open_with(Work { election: Election { ..small_election(), seats: [1, 1] } })
   tab.click("No peeking")
   expect seat_tallies(tab) == "0 | 1 | 1"
-  tab.store(:local, "darkroom", json.encode(Work {
-    election: Election { ..small_election(), seats: [1, 2] },
-  }))
-
+  save_elsewhere(tab, Work { election: Election { ..small_election(), seats: [1, 2] } })
   expect seat_tallies(tab) == "0 | 0 | 3" and tallies(tab) == "0 | 0 | 500"
 }

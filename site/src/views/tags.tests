@@ -1,8 +1,7 @@
-import json
 import test_tabs { css, wait }
 import ../rules/fixtures { weighted_sample }
 import ../rules/work { Work }
-import ./visit { open_north_and_south, open_sample, tagged, text_of }
+import ./visit { open_north_and_south, open_sample, save_elsewhere, tagged, text_of }
 
 with test_tabs
 
@@ -51,7 +50,7 @@ test "in the reversed sample, the election is certain on a batch that calls no d
 test "a change to Most seats moves Certain, and no district's tag" {
   set_time_limit(2m)
   tab = open_sample()
-  tab.store(:local, "darkroom", json.encode(Work { election: weighted_sample() }))
+  save_elsewhere(tab, Work { election: weighted_sample() })
   var expected = sample_tags
   expected[2] = "12:30 am, Fogmere, Mail, Called for Indigo, Certain"
   expected[5] = "1:30 am, Fixmouth, Mail, Called for Marigold"

@@ -1,7 +1,7 @@
 import test_tabs { css, role, wait }
 import ./visit {
-  film, is_within, next_call_button, open_north_and_south, open_sample, open_small, stops, tallies,
-  text_of,
+  film, is_within, next_call_button, open_north_and_south, open_sample, open_small, saved_text,
+  stops, tallies, text_of,
 }
 
 with test_tabs
@@ -56,12 +56,12 @@ const late_calls: List<Text> = ["12:30 am", "1:00 am", "1:15 am", "1:30 am", "1:
 test "Next call stops at each of the sample's calls, and changes no order or ballot" {
   set_time_limit(2m)
   tab = open_sample()
-  (order, saved) = (film(tab), tab.stored(:local, "darkroom"))
+  (order, saved) = (film(tab), saved_text(tab))
   expect tab.is_enabled("Next call, at 12:30 am")
   expect stops(tab) == late_calls
   tab.click("Back to the start")
   expect stops(tab) == ["8:15 pm", "10:15 pm"] + late_calls
-  expect film(tab) == order and tab.stored(:local, "darkroom") == saved and tab.is_disabled("Undo")
+  expect film(tab) == order and saved_text(tab) == saved and tab.is_disabled("Undo")
 }
 
 test "Next call pauses a running count" {

@@ -1,3 +1,4 @@
+// What the page's tests share: ways to open the page, to act on it and to read it.
 import json
 import test_tabs { BoundingBox, BrowserTab, TestColor, css, open_tab }
 import ../rules/caller { Side }
@@ -6,10 +7,37 @@ import ../rules/fixtures { north_and_south, small_election }
 import ../rules/handout { Handout }
 import ../rules/work { Work }
 
+const work_key = "darkroom"
+const seal_key = "sealed"
+
+// A tab hears of what another tab saves, unless the browser has frozen it.
+pub type Hearing = heard | slept_through
+
+// Where a change comes from.
+pub type Source = this_tab | other_tab(Hearing)
+
+pub fn each_hearing() -> Hearing { each(Hearing.heard, Hearing.slept_through) }
+
+pub fn each_source() -> Source {
+  each(Source.this_tab, Source.other_tab(:heard), Source.other_tab(:slept_through))
+}
+
+// Another tab saves this work.
+pub fn save_elsewhere(tab: BrowserTab, work: Work, hearing: Hearing = :heard) {
+  tab.store(:local, work_key, json.encode(work), is_heard: hearing == :heard)
+}
+
+// Another tab switches No peeking on or off.
+pub fn seal_elsewhere(tab: BrowserTab, is_sealed: Bool, hearing: Hearing = :heard) {
+  tab.store(:local, seal_key, json.encode(is_sealed), is_heard: hearing == :heard)
+}
+
+pub fn saved_text(tab: BrowserTab) -> Text? { tab.stored(:local, work_key) }
+pub fn has_saved(tab: BrowserTab, work: Work) -> Bool { saved_text(tab) == json.encode(work) }
+
 pub fn open_with(work: Work) -> BrowserTab {
-  tab = open_tab("/")
-  tab.set_frame_rate(5)
-  tab.store(:local, "darkroom", json.encode(work))
+  tab = open_sample()
+  save_elsewhere(tab, work)
   tab.reload()
   tab
 }
