@@ -38,6 +38,16 @@ pub fn north_and_south(seats: Seats, counted: [(Size, Votes, Votes)]) -> Electio
   Election { ..small_election(), batches, seats: [seats, seats] }
 }
 
+// Ann takes North at once, and leads by 20 in South until its last batch. Each has 3 seats.
+pub fn south_ending_with(for_ann: Votes, for_cyd: Votes) -> Election {
+  north_and_south(3, [(0, 60, 40), (1, 30, 10), (1, for_ann, for_cyd)])
+}
+
+// The seats are level at 2 each after two batches, with 20 ballots still to count.
+pub fn early_tie() -> Election {
+  north_and_south(2, [(0, 90, 0), (1, 0, 50), (0, 5, 5), (1, 5, 5)])
+}
+
 // Generated batches are tiny, so that ties and leads that just equal what's left come up often.
 pub type Few = Int where 0 <= it <= 4
 pub data Sketch { district: Few, kind: Kind, amber: Few, cyan: Few }

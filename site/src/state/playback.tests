@@ -6,25 +6,19 @@ import ../rules/fixtures { small_election }
 import ../rules/sample { sample }
 import ../rules/work { Work }
 import ../views/visit {
-  Hearing, link_to, open_sample, open_small, save_elsewhere, seal_elsewhere, tallies, text_of,
+  Hearing, halide_bay_town, link_to, open_editor, open_sample, open_small, recast, save_elsewhere,
+  seal_elsewhere, tallies, text_of,
 }
 
 with test_tabs
 
 fn count_of(tab: BrowserTab) -> Text { "{text_of(tab, ".clock")} | {tallies(tab)}" }
 
-fn give_marigold_one_town_ballot_in_halide_bay(tab: BrowserTab) {
-  tab.click(role(:button, "Invent an election"))
-  if tab.is_checked("No peeking") { tab.click("Show them") }
-  tab.type("District 1 batch 1 orange ballots", "1")
-  tab.click("Cast these ballots")
-}
-
 test "Redo doesn't bring back the count of a sealed election" {
   set_time_limit(2m)
   tab = open_sample()
   tab.click("No peeking")
-  give_marigold_one_town_ballot_in_halide_bay(tab)
+  recast(tab, halide_bay_town, "1")
   tab.click("Skip to the end")
   tab.click("Undo")
   expect count_of(tab) == "8:00 pm | 0 | 0 | 56,064"
@@ -37,7 +31,7 @@ test "Redo doesn't bring back the count of a sealed election" {
 test "without No peeking, Undo and Redo of an election keep the clock" {
   set_time_limit(2m)
   tab = open_sample()
-  give_marigold_one_town_ballot_in_halide_bay(tab)
+  recast(tab, halide_bay_town, "1")
   tab.click("Skip to the end")
   tab.click("Undo")
   expect count_of(tab) == "2:00 am | 30,638 | 25,426 | 0"
@@ -50,7 +44,7 @@ test "a sealed link to an election that a projector once counted doesn't show it
   projector = open_sample()
   projector.click("Skip to the end")
   desk = open_sample()
-  desk.click(role(:button, "Invent an election"))
+  open_editor(desk)
   desk.click("A surprise")
   desk.click("Cast these ballots")
   desk.click("No peeking")
@@ -75,7 +69,7 @@ test "a count that's running doesn't run on into another sealed election" {
   set_time_limit(2m)
   tab = open_sample()
   tab.click("No peeking")
-  give_marigold_one_town_ballot_in_halide_bay(tab)
+  recast(tab, halide_bay_town, "1")
   tab.click("Count")
   wait(2s)
   tab.click("Undo")
@@ -121,10 +115,7 @@ fn swap_election(tab: BrowserTab, swap: Swap, is_sealed_too: Bool) {
     }
     :form => {
       if is_sealed_too and not tab.is_checked("No peeking") { tab.click("No peeking") }
-      tab.click(role(:button, "Invent an election"))
-      if tab.is_visible("Show them") { tab.click("Show them") }
-      tab.type("Place", place)
-      tab.click("Cast these ballots")
+      recast(tab, "Place", place)
     }
     :undo => {
       if is_sealed_too and not tab.is_checked("No peeking") { tab.click("No peeking") }
@@ -148,7 +139,7 @@ test "a sealed change of election starts from nothing, whatever was counted or c
   for _ in 0..20 {
     // The count is left alone, moved or set running, and the seal is left alone or lifted.
     match rng.below(4) {
-      0 => tab.type("Time of night", "{1 + rng.below(5)}")
+      0 => visit.go_to(tab, 1 + rng.below(5))
       1 => tab.click(css(".transport .primary"))
       else => {}
     }

@@ -5,16 +5,11 @@ import ../rules/invent { invent }
 import ../rules/sample { sample }
 import ../rules/work { Print, Work }
 import ../views/visit {
-  each_hearing, film, has_saved, link_to, open_sample, open_small, open_with, save_elsewhere,
-  seal_elsewhere, seat_tallies, tallies, text_of,
+  each_hearing, film, has_saved, link_from, link_to, open_at, open_sample, open_small, open_with,
+  save_elsewhere, seal_elsewhere, seat_tallies, tallies, text_of,
 }
 
 with test_tabs
-
-fn link_from(tab: BrowserTab) -> Text {
-  tab.click("Copy link")
-  "/#{(tab.copied() else "").cut('#').1 else ""}"
-}
 
 test "a student opens the teacher's election, and sends back a night for the line" {
   set_time_limit(2m)
@@ -75,9 +70,8 @@ test "a sealed link isn't spoiled by a tab that slept while it was opened" {
 test "a link asks before it replaces work that was saved while the tab slept" {
   set_time_limit(2m)
   tab = open_tab("/")
-  handout = Handout { election: small_election(), order: [], is_sealed: false }
   save_elsewhere(tab, Work { election: invent(1) }, hearing: :slept_through)
-  tab.visit("/#{handout.code()}")
+  tab.visit(link_to(small_election(), []))
   expect tab.is_visible("Keep mine") and text_of(tab, ".race") == invent(1).place
 }
 
@@ -229,8 +223,7 @@ test "a link asks about an order that was saved while the tab slept, or that cou
 test "a link carries the seats, and asks before it replaces the same ballots without them" {
   set_time_limit(2m)
   link = link_from(open_with(Work { election: weighted_sample() }))
-  fresh = open_tab(link, browser: "fresh")
-  fresh.set_frame_rate(5)
+  fresh = open_at(link, browser: "fresh")
   for is_reloaded in [false, true] {
     if is_reloaded { fresh.reload() }
     fresh.click("Skip to the end")

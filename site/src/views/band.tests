@@ -2,7 +2,10 @@ import test_tabs { BrowserTab, css }
 import ../rules/election { Batch, Election, Name }
 import ../rules/fixtures { small_election }
 import ../rules/work { Print, Work }
-import ./visit { color_in, hue, is_within, open_small, open_with, save_elsewhere, tallies, text_of }
+import ./visit {
+  click_label, color_in, go_to, hue, is_within, open_small, open_with, save_elsewhere, tallies,
+  text_of,
+}
 
 with test_tabs
 
@@ -33,7 +36,7 @@ test "the band covers just the results that are still possible" {
 
 test "a district on the map has its own returns and band" {
   tab = open_small()
-  tab.click(css(".label", text: "South"))
+  click_label(tab, "South")
   expect tallies(tab) == "10 | 110 | 80"
   expect text_of(tab, ".race, .headline, .certain") == "South only | Cyd wins | Certain at 8:15 pm"
   expect text_of(tab, ".possible") == "Still possible: from Cyd by 180 to Cyd by 20"
@@ -54,7 +57,7 @@ test "the scoreboard paints the band of the race that's watched, and a print the
   expect tints(tab, chart, 0.9, [69.0, 63.0, 9.0, 3.0]) == "paper band band paper"
 
   // In South, Ann can end with 5% to 45%.
-  tab.click(css(".label", text: "South"))
+  click_label(tab, "South")
   for across in [0.3, 0.65] {
     expect tints(tab, chart, across, [48.0, 42.0, 6.5, 2.0]) == "paper band band paper"
   }
@@ -112,7 +115,7 @@ test "every band shows both names whole and uncovered, wherever the moment of ce
     for print in prints {
       expect_whole_names(tab, "#print-{print.id} .band", names)
       save_elsewhere(tab, Work { election, order: print.order, prints })
-      tab.type("Time of night", "6")
+      go_to(tab, 6)
       expect text_of(tab, ".scoreboard .certain") == times[print.id]
       expect_whole_names(tab, ".scoreboard .band", names)
     }

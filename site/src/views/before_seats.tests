@@ -1,8 +1,8 @@
 // Links and saved work, letter for letter as the page wrote them before an election could have
 // seats. The key in storage is spelled out here too, so that a change to it is noticed.
 import codec
-import test_tabs { BrowserTab, css, open_blank_tab, open_tab }
-import ./visit { text_of }
+import test_tabs { BrowserTab, css, open_blank_tab }
+import ./visit { open_at, text_of }
 
 with test_tabs
 
@@ -63,8 +63,7 @@ fn expect_most_ballots(tab: BrowserTab) {
 
 test "an old link opens as Most ballots" {
   set_time_limit(2m)
-  tab = open_tab(old_link())
-  tab.set_frame_rate(5)
+  tab = open_at(old_link())
   expect text_of(tab, ".clock") == "8:00 pm" and tab.stored(:local, "darkroom") is not none
   expect_most_ballots(tab)
 }

@@ -1,27 +1,20 @@
 import test_tabs { BrowserTab, css, open_tab, role, wait }
 import ../rules/election { Election }
 import ../rules/fixtures { north_and_south, small_election, weighted_sample }
-import ../rules/handout { Handout }
 import ../rules/work { Print, Work }
 import ./visit {
-  Hearing, each_hearing, each_source, film, has_saved, is_within, open_sample, open_small,
-  open_with, save_elsewhere, saved_text, seat_tallies, tallies, text_of,
+  Hearing, click_label, each_hearing, each_source, fill_batch, film, has_saved, is_within, link_to,
+  open_editor, open_sample, open_small, open_with, save_elsewhere, saved_text, seat_tallies,
+  tallies, text_of,
 }
 
 with test_tabs
-
-fn open_editor(tab: BrowserTab) { tab.click(role(:button, "Invent an election")) }
-
-fn fill_batch(tab: BrowserTab, title: Str, amber: Str, cyan: Str) {
-  tab.type("{title} orange ballots", amber)
-  tab.type("{title} blue ballots", cyan)
-}
 
 test "a teacher invents an election from a blank form" {
   set_time_limit(2m)
   tab = open_small()
   tab.click("Hang on the line")
-  tab.click(css(".label", text: "South"))
+  click_label(tab, "South")
   open_editor(tab)
   tab.click("A blank form")
   tab.type("Place", "Room 9")
@@ -68,7 +61,7 @@ test "removing a district during a count leaves the other with its own batches" 
   expect film(tab) == "10 70" and text_of(tab, ".frame strong") == "South | South"
   tab.click("Undo")
   tab.click("Skip to the end")
-  tab.click(css(".label", text: "South"))
+  click_label(tab, "South")
   tab.click("Redo")
   expect tallies(tab) == "80 | 120 | 0"
 }
@@ -141,7 +134,7 @@ test "the form asks before it replaces any election but the one that it was open
   match each_source() {
     :other_tab(hearing) => save_elsewhere(tab, Work { election }, hearing: hearing)
     :this_tab => {
-      tab.visit("/#{Handout { election, order: [], is_sealed: false }.code()}")
+      tab.visit(link_to(election, []))
       tab.click("Open it")
     }
   }

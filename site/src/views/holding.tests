@@ -2,7 +2,7 @@
 // so these go by what's on the screen.
 import test_tabs { BoundingBox, BrowserTab, css, open_blank_tab, wait }
 import ../picture/shapes { Point }
-import ./visit { film, is_within, open_sample, seal_elsewhere, tallies }
+import ./visit { film, go_to, is_within, open_sample, seal_elsewhere, tallies }
 
 with test_tabs
 
@@ -214,7 +214,7 @@ test "every part of the dots lifts its batch, whether it's counted, uncounted or
   set_time_limit(5m)
   (grip, is_sealed) = (each(Grip.mouse, Grip.finger), each(false, true))
   tab = if grip == :mouse { open_scrolled(200.0) } else { open_on_phone() }
-  tab.type("Time of night", "2")
+  go_to(tab, 2)
   if is_sealed { seal_elsewhere(tab, true) }
   scroll(tab, nth_frame(2), (tab.bounding_box(nth_frame(1)).y - 250.0).round())
 

@@ -1,10 +1,11 @@
 import json
 import test_tabs { BrowserTab, css, open_tab }
-import ../rules/fixtures { north_and_south, one_seat_each, small_election, weighted_sample }
+import ../rules/fixtures { early_tie, one_seat_each, small_election, weighted_sample }
 import ../rules/sample { first_work }
 import ../rules/work { Work, max_prints }
 import ./visit {
-  color_in, film, hue, open_small, open_with, save_elsewhere, saved_text, seal_elsewhere, text_of,
+  click_label, color_in, film, hue, open_small, open_with, save_elsewhere, saved_text,
+  seal_elsewhere, text_of,
 }
 import ../picture/island { Island, map_height }
 
@@ -165,9 +166,8 @@ test "the prints of an election by seats are in seats, and end with both seats a
 
 test "the print of a tie in seats is certain before its last ballots" {
   set_time_limit(2m)
-  election = north_and_south(2, [(0, 90, 0), (1, 0, 50), (0, 5, 5), (1, 5, 5)])
-  tab = open_with(Work { election })
-  tab.click(css(".label", text: "South"))
+  tab = open_with(Work { election: early_tie() })
+  click_label(tab, "South")
   tab.click("Hang on the line")
   expect text_of(tab, ".print .certain, .final dd, .ballots dd")
     == "Certain at 8:30 pm | 2 seats | 2 seats | 100 | 60"

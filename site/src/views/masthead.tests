@@ -3,7 +3,8 @@ import ../rules/election { Batch, Election }
 import ../rules/fixtures { small_election }
 import ../rules/work { Print, Work }
 import ./visit {
-  color_in, each_source, open_sample, open_small, open_with, seal_elsewhere, tallies, text_of,
+  color_in, each_source, go_to, invent_button, open_editor, open_sample, open_small, open_with,
+  seal_elsewhere, tallies, text_of,
 }
 
 with test_tabs
@@ -38,26 +39,25 @@ test "the seal outlasts a reload, and lifts as the batches are counted" {
   tab.click("No peeking")
   tab.reload()
   expect text_of(tab, ".headline") == "Nothing counted yet"
-  tab.type("Time of night", "2")
+  go_to(tab, 2)
   expect text_of(tab, ".frame:not(.counted) .votes") == "200 sealed | 80 sealed | 20 sealed"
   expect not tab.is_visible("On the line")
   tab.click("Skip to the end")
   expect tab.is_visible("On the line")
 }
 
-const invent_button = role(:button, "Invent an election")
 const question = "Show the sealed ballots?"
 
 test "the teacher's form asks before it shows sealed ballots" {
   set_time_limit(2m)
   tab = open_sample()
   tab.click("No peeking")
-  tab.click(invent_button)
+  open_editor(tab)
   expect tab.is_visible(question) and not tab.has_text(css("body"), "30,638")
   tab.click("Keep them sealed")
   expect tab.count(css(".editor")) == 0 and tallies(tab) == "9,938 | 15,875 | 30,251"
 
-  tab.click(invent_button)
+  open_editor(tab)
   tab.click("Show them")
   expect text_of(tab, ".totals") == "Every night will end 30,638 to 25,426"
   expect tab.has_text(css("body"), "30,638")
@@ -66,7 +66,7 @@ test "the teacher's form asks before it shows sealed ballots" {
   expect tab.count(css(".split.sealed")) == 12
 
   tab.click("Skip to the end")
-  tab.click(invent_button)
+  open_editor(tab)
   expect not tab.is_visible(question) and tab.count(css(".editor")) == 1
 }
 
@@ -76,7 +76,7 @@ test "the form opens unasked just when no batch is sealed, at any moment and how
   tab = open_small()
   for moment in 0..=5 {
     seal_elsewhere(tab, false)
-    tab.type("Time of night", "{moment}")
+    go_to(tab, moment)
     count = tallies(tab)
     match sealed_by {
       none => {}
@@ -84,12 +84,12 @@ test "the form opens unasked just when no batch is sealed, at any moment and how
       some(:other_tab(hearing)) => seal_elsewhere(tab, true, hearing: hearing)
     }
 
-    tab.click(invent_button)
+    open_editor(tab)
     if sealed_by is not none and moment < 5 {
       expect tab.is_visible(question) and tab.count(css(".editor")) == 0
       tab.press("escape")
       expect not tab.is_visible(question) and tab.count(css(".editor")) == 0
-      tab.click(invent_button)
+      open_editor(tab)
       tab.click("Show them")
     }
 

@@ -2,14 +2,15 @@
 import test_tabs { BoundingBox, BrowserTab, TestColor, css, wait }
 import ../picture/shapes { Point }
 import ../rules/caller { Side }
-import ../rules/election { Batch, Election, Race, Votes }
-import ../rules/fixtures { north_and_south, small_election, weighted_sample }
+import ../rules/election { Batch, Election, Race }
+import ../rules/fixtures { small_election, south_ending_with, weighted_sample }
 import ../rules/invent { invent }
 import ../rules/night { Night }
 import ../rules/recipes { Recipe }
 import ../rules/work { Print, Work }
 import ./visit {
-  film, next_call_button, open_small, open_with, save_elsewhere, seat_tallies, tallies,
+  click_label, film, go_to, next_call_button, open_small, open_with, save_elsewhere, seat_tallies,
+  tallies,
 }
 
 with test_tabs
@@ -84,10 +85,10 @@ fn expect_no_spoilers(work: Work, moment: Size, districts: [Size]) {
   var sealed = Map<(Side, Race), Sight>(), open = Map<(Side, Race), (Text, List<TestColor>)>()
   for side in Side.all {
     tab = open_with(worlds[Int(side)])
-    tab.type("Time of night", "{moment}")
+    go_to(tab, moment)
     wait(2s)
     for race in races {
-      if race is :district(at) { tab.click(css(".label", text: work.election.districts[at])) }
+      if race is :district(at) { click_label(tab, work.election.districts[at]) }
       dots = worlds.flat_map(world => on_dotted_line(world, race))
       open[(side, race)] = (tab.screen(), colors(tab, ".scoreboard canvas", dots))
       tab.click("No peeking")
@@ -177,17 +178,14 @@ test "a sealed night by seats gives nothing away, before its call or after it" {
 
 test "a district that will be tied looks the same, while it's sealed, as one that will be won" {
   set_time_limit(5m)
-  worlds = [(0, 20), (20, 0)].map(((ann, cyd)) => {
-    Work { election: north_and_south(3, [(0, 60, 40), (1, 30, 10), (1, Votes(ann), Votes(cyd))]) }
-  })
-
+  worlds = [south_ending_with(0, 20), south_ending_with(20, 0)].map(election => Work { election })
   dots = worlds.flat_map(world => on_dotted_line(world, :overall))
   var sights = List<List<Sight>>(), endings = List<Text>()
   for world in worlds {
     tab = open_with(world)
     tab.click("No peeking")
     sights.push(List.filled_by(3, moment => {
-      tab.type("Time of night", "{moment}")
+      go_to(tab, moment)
       wait(2s)
       look(tab, dots)
     }))

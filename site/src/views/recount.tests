@@ -1,11 +1,12 @@
 // The proofs stop where a view begins. These tests read a whole night off the page, and compare it
 // with a plain recount that calls none of the rules.
-import test_tabs { BrowserTab, css, open_tab }
+import test_tabs { BrowserTab, css }
 import ../rules/election { Batch, Election }
 import ../rules/fixtures { small_election }
-import ../rules/handout { Handout }
 import ../rules/seats { Seats }
-import ./visit { film, seat_tallies, stops, tagged, tallies, text_of }
+import ./visit {
+  click_label, film, go_to, link_to, open_at, seat_tallies, stops, tagged, tallies, text_of,
+}
 
 with test_tabs
 
@@ -104,10 +105,7 @@ fn open_night(sacks: [Sack], seats: List<Seats>? = none) -> BrowserTab {
     seats,
   }
 
-  handout = Handout { election, order: batches.map(batch => batch.id), is_sealed: false }
-  tab = open_tab("/#{handout.code()}")
-  tab.set_frame_rate(5)
-  tab
+  open_at(link_to(election, batches.map(batch => batch.id)))
 }
 
 // A lead just equals what's left and ends in a tie, and Moor has no ballots at all.
@@ -130,7 +128,7 @@ test "every moment of every race agrees with a plain recount" {
     if now > 0 { tab.click("Next batch") }
     expect_scoreboard(tab, sacks, none, now)
     for district, name in districts {
-      tab.click(css(".label", text: name))
+      click_label(tab, name)
       expect_scoreboard(tab, sacks, district, now)
       expect_desk_and_label(tab, sacks, (district + 1) % 3, now)
     }
@@ -147,7 +145,7 @@ test "a print tells the whole election's story, whatever is being watched when i
     (rout, "Certain at 8:15 pm | 0 | 20 | 0 | 11 | 23"),
   )
   tab = open_night(sacks)
-  tab.click(css(".label", text: "North"))
+  click_label(tab, "North")
   tab.click("Hang on the line")
   tab.click("Reverse")
   expect text_of(tab, ".print .certain, .print dd") == story
@@ -243,8 +241,8 @@ test "the tags, and Next call's stops for every race, agree with a plain recount
   tab = open_night(sacks, seats: seats)
   expect tagged(tab) == frames and stops(tab) == all_stops
   for district, name in districts {
-    tab.type("Time of night", "0")
-    tab.click(css(".label", text: name))
+    go_to(tab, 0)
+    click_label(tab, name)
     expect stops(tab) == district_stops[district]
   }
 

@@ -1,14 +1,11 @@
 import test_tabs { BrowserTab, css }
-import ../rules/fixtures { north_and_south, one_seat_each, weighted_sample }
+import ../rules/fixtures { early_tie, one_seat_each, weighted_sample }
 import ../rules/work { Work }
-import ./visit { open_with, seat_tallies, tallies, text_of }
+import ./visit {
+  click_label, go_to, open_north_and_south, open_with, seat_tallies, tallies, text_of,
+}
 
 with test_tabs
-
-fn go_to(tab: BrowserTab, moment: Int, time: Str) {
-  tab.type("Time of night", "{moment}")
-  expect text_of(tab, ".clock") == time
-}
 
 fn verdict(tab: BrowserTab) -> Text { text_of(tab, ".headline, .scoreboard .certain") }
 
@@ -24,15 +21,15 @@ test "with one seat each, the sample's headline follows the seats and not the ba
     == "No call: a lead of 2 seats doesn't exceed the 6 that Marigold could still win."
   expect text_of(tab, ".share") == "The lead in seats won (dotted: still to come)"
 
-  go_to(tab, 20, "1:00 am")
+  go_to(tab, 20, clock: "1:00 am")
   expect tallies(tab) == "24,200 | 23,015 | 8,849" and seat_tallies(tab) == "1 | 3 | 4"
   expect verdict(tab) == "Indigo leads, for now"
 
-  go_to(tab, 23, "1:45 am")
+  go_to(tab, 23, clock: "1:45 am")
   expect seat_tallies(tab) == "4 | 3 | 1" and verdict(tab) == "Marigold leads, for now"
   expect text_of(tab, ".possible") == "Still possible: from a tie to Marigold by 2 seats"
 
-  go_to(tab, 24, "2:00 am")
+  go_to(tab, 24, clock: "2:00 am")
   expect verdict(tab) == "Marigold wins | Certain at 2:00 am"
   expect text_of(tab, ".possible") == "Final result: Marigold by 2 seats"
   expect text_of(tab, ".reason") == "Every ballot is counted. Marigold won by 5 seats to 3."
@@ -41,19 +38,19 @@ test "with one seat each, the sample's headline follows the seats and not the ba
 test "a winner by seats is called early, and only at the end is said to have fewer ballots" {
   set_time_limit(2m)
   tab = open_with(Work { election: weighted_sample() })
-  go_to(tab, 17, "12:15 am")
+  go_to(tab, 17, clock: "12:15 am")
   expect seat_tallies(tab) == "0 | 5 | 7" and verdict(tab) == "Indigo leads, for now"
 
-  go_to(tab, 18, "12:30 am")
+  go_to(tab, 18, clock: "12:30 am")
   expect verdict(tab) == "Indigo wins | Certain at 12:30 am"
   expect seat_tallies(tab) == "0 | 7 | 5" and tallies(tab).ends_with(" | 18,553")
   expect text_of(tab, ".possible") == "Still possible: from Indigo by 12 seats to Indigo by 2 seats"
   expect text_of(tab, ".reason")
     == "Called: a lead of 7 seats exceeds the 5 that Marigold could still win."
 
-  go_to(tab, 23, "1:45 am")
+  go_to(tab, 23, clock: "1:45 am")
   expect not tab.has_text(css("body"), "fewer ballots")
-  go_to(tab, 24, "2:00 am")
+  go_to(tab, 24, clock: "2:00 am")
   expect seat_tallies(tab) == "5 | 7 | 0"
   expect text_of(tab, ".reason")
     == "Every ballot is counted. Indigo won with fewer ballots, by 7 seats to 5."
@@ -61,27 +58,27 @@ test "a winner by seats is called early, and only at the end is said to have few
 
 test "an election is called while a district that can at worst be tied is still open" {
   set_time_limit(2m)
-  tab = open_with(Work { election: north_and_south(3, [(0, 60, 40), (1, 30, 10), (1, 0, 20)]) })
+  tab = open_north_and_south(20)
   expect text_of(tab, ".clock") == "8:15 pm" and verdict(tab) == "Ann leads, for now"
   expect text_of(tab, ".possible") == "Still possible: from a tie to Ann by 6 seats"
 
-  go_to(tab, 2, "8:30 pm")
+  go_to(tab, 2, clock: "8:30 pm")
   expect text_of(tab, ".call") == "Ann, at 8:15 pm | Too early to call"
   expect seat_tallies(tab) == "3 | 0 | 3" and verdict(tab) == "Ann wins | Certain at 8:30 pm"
   expect text_of(tab, ".possible") == "Still possible: from Ann by 3 seats to Ann by 6 seats"
   expect text_of(tab, ".reason")
     == "Called: a lead of 3 seats exceeds the 0 that Cyd could still win."
 
-  go_to(tab, 3, "8:45 pm")
+  go_to(tab, 3, clock: "8:45 pm")
   expect text_of(tab, ".seats :is(dt, dd)") == "Ann | 3 | Cyd | 0 | Undecided | 0 | Nobody | 3"
 }
 
 test "one more uncounted ballot holds that call back, and equal seats are a tie" {
   set_time_limit(2m)
-  tab = open_with(Work { election: north_and_south(3, [(0, 60, 40), (1, 30, 10), (1, 0, 21)]) })
-  go_to(tab, 2, "8:30 pm")
+  tab = open_north_and_south(21)
+  go_to(tab, 2, clock: "8:30 pm")
   expect verdict(tab) == "Ann leads, for now"
-  go_to(tab, 3, "8:45 pm")
+  go_to(tab, 3, clock: "8:45 pm")
   expect verdict(tab) == "It's a tie | Certain at 8:45 pm"
   expect seat_tallies(tab) == "3 | 3 | 0" and tallies(tab) == "90 | 71 | 0"
   expect text_of(tab, ".reason") == "Every ballot is counted. Each candidate has 3 seats."
@@ -89,8 +86,7 @@ test "one more uncounted ballot holds that call back, and equal seats are a tie"
 
 test "a tie in seats is declared with ballots still uncounted" {
   set_time_limit(2m)
-  election = north_and_south(2, [(0, 90, 0), (1, 0, 50), (0, 5, 5), (1, 5, 5)])
-  tab = open_with(Work { election })
+  tab = open_with(Work { election: early_tie() })
   expect text_of(tab, ".clock") == "8:30 pm" and verdict(tab) == "It's a tie | Certain at 8:30 pm"
   expect text_of(tab, ".possible") == "Final result: a tie" and tallies(tab) == "90 | 50 | 20"
   expect text_of(tab, ".reason") == "Tied: each candidate has 2 seats, and none is undecided."
@@ -99,7 +95,7 @@ test "a tie in seats is declared with ballots still uncounted" {
 test "a district that's watched shows just what it does under Most ballots" {
   set_time_limit(2m)
   tab = open_with(Work { election: weighted_sample() })
-  tab.click(css(".label", text: "Shutterby"))
+  click_label(tab, "Shutterby")
   expect tallies(tab) == "1,581 | 2,923 | 997" and seat_tallies(tab) == ""
   expect text_of(tab, ".reason, .possible, .share")
     == [

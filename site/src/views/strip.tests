@@ -3,7 +3,7 @@ import ../rules/election { Batch, Election, Votes }
 import ../rules/fixtures { small_election }
 import ../rules/sample { sample }
 import ../rules/work { Work }
-import ./visit { film, is_within, open_sample, open_small, open_with, tallies, text_of }
+import ./visit { film, go_to, is_within, open_sample, open_small, open_with, tallies, text_of }
 
 with test_tabs
 
@@ -69,7 +69,7 @@ test "one district at a time takes the sample's districts in turn, each with its
       "Shutterby | Mail | Shutterby | Town | Shutterby | Country",
       "Latent Moor | Mail | Latent Moor | Town | Latent Moor | Country",
     ].join(" | ")
-  tab.type("Time of night", "9")
+  go_to(tab, 9)
   expect text_of(tab, ".clock") == "10:15 pm" and tallies(tab) == "8,069 | 9,419 | 38,576"
 }
 

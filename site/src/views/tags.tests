@@ -1,7 +1,9 @@
 import test_tabs { css, wait }
 import ../rules/fixtures { weighted_sample }
 import ../rules/work { Work }
-import ./visit { open_north_and_south, open_sample, save_elsewhere, tagged, text_of }
+import ./visit {
+  click_label, go_to, open_north_and_south, open_sample, save_elsewhere, tagged, text_of,
+}
 
 with test_tabs
 
@@ -22,7 +24,7 @@ test "a first visit tags eight calls, ahead of the count too, whichever race is 
   expect text_of(tab, ".clock") == "11:00 pm" and tagged(tab) == sample_tags
   expect tab.texts(css(".tag.cyan")) == List.filled(3, "Called for Indigo")
   expect tab.texts(css(".tag.amber")) == List.filled(5, "Called for Marigold")
-  tab.click(css(".label", text: "Grainford"))
+  click_label(tab, "Grainford")
   expect text_of(tab, ".race") == "Grainford only" and tagged(tab) == sample_tags
 }
 
@@ -83,7 +85,7 @@ test "with No peeking, a batch has its tags only once it's counted" {
   tab = open_sample()
   tab.click("No peeking")
   for (moment, shown) in [(12, 2), (17, 2), (18, 3), (21, 5), (22, 6), (24, 8), (0, 0)] {
-    tab.type("Time of night", "{moment}")
+    go_to(tab, moment)
     expect tagged(tab) == sample_tags[..shown]
   }
 

@@ -1,7 +1,7 @@
 import test_tabs { css, role, wait }
 import ./visit {
-  film, is_within, next_call_button, open_north_and_south, open_sample, open_small, saved_text,
-  stops, tallies, text_of,
+  click_label, film, go_to, is_within, next_call_button, open_north_and_south, open_sample,
+  open_small, saved_text, stops, tallies, text_of,
 }
 
 with test_tabs
@@ -14,7 +14,7 @@ test "the scoreboard follows the count, batch by batch" {
   expect text_of(tab, ".headline") == "Cyd leads, for now"
   expect text_of(tab, ".reason") == "No call: a lead of 140 doesn't exceed 300 uncounted."
 
-  tab.type("Time of night", "4")
+  go_to(tab, 4)
   expect text_of(tab, ".headline") == "Ann wins"
   expect text_of(tab, ".reason") == "Called: a lead of 40 exceeds 20 uncounted."
 
@@ -102,18 +102,17 @@ test "Next call stops where the election becomes certain, though no district is 
   set_time_limit(2m)
   tab = open_sample()
   tab.click("Reverse")
-  tab.type("Time of night", "19")
-  expect text_of(tab, ".clock") == "12:45 am"
+  go_to(tab, 19, clock: "12:45 am")
   expect stops(tab) == ["1:00 am", "1:15 am", "1:30 am", "2:00 am"]
 }
 
 test "while a district is watched, Next call stops only for it" {
   set_time_limit(2m)
   tab = open_sample()
-  tab.click(css(".label", text: "Grainford"))
+  click_label(tab, "Grainford")
   expect stops(tab) == ["1:45 am"]
-  tab.type("Time of night", "12")
-  tab.click(css(".label", text: "Shutterby"))
+  go_to(tab, 12)
+  click_label(tab, "Shutterby")
   expect text_of(tab, ".clock") == "11:00 pm" and tab.is_disabled("No calls left")
 }
 

@@ -1,11 +1,51 @@
 // What the page's tests share: ways to open the page, to act on it and to read it.
 import json
-import test_tabs { BoundingBox, BrowserTab, TestColor, css, open_tab }
+import test_tabs { BoundingBox, BrowserTab, TestColor, css, open_tab, role }
 import ../rules/caller { Side }
 import ../rules/election { Election, Votes }
-import ../rules/fixtures { north_and_south, small_election }
+import ../rules/fixtures { small_election, south_ending_with }
 import ../rules/handout { Handout }
 import ../rules/work { Work }
+
+// Opening the page
+
+// The frames are slowed, since a test's wait has to run each of them.
+pub fn open_at(address: Str, browser: Str = "tab") -> BrowserTab {
+  tab = open_tab(address, browser: browser)
+  tab.set_frame_rate(5)
+  tab
+}
+
+// A first visit, which opens the sample at 11:00 pm with nothing saved.
+pub fn open_sample() -> BrowserTab { open_at("/") }
+
+pub fn open_with(work: Work) -> BrowserTab {
+  tab = open_sample()
+  save_elsewhere(tab, work)
+  tab.reload()
+  tab
+}
+
+// Opens the small election, with two of its five batches counted.
+pub fn open_small() -> BrowserTab { open_with(Work { election: small_election() }) }
+
+// Ann takes North at once, and South is tied if Cyd has 20 in its last batch.
+pub fn open_north_and_south(last_for_cyd: Votes) -> BrowserTab {
+  open_with(Work { election: south_ending_with(0, last_for_cyd) })
+}
+
+// Links
+
+pub fn link_to(election: Election, order: [Int], is_sealed: Bool = false) -> Text {
+  "/#{Handout { election, order: copy order, is_sealed }.code()}"
+}
+
+pub fn link_from(tab: BrowserTab) -> Text {
+  tab.click("Copy link")
+  "/#{(tab.copied() else "").cut('#').1 else ""}"
+}
+
+// Storage and other tabs
 
 const work_key = "darkroom"
 const seal_key = "sealed"
@@ -35,31 +75,40 @@ pub fn seal_elsewhere(tab: BrowserTab, is_sealed: Bool, hearing: Hearing = :hear
 pub fn saved_text(tab: BrowserTab) -> Text? { tab.stored(:local, work_key) }
 pub fn has_saved(tab: BrowserTab, work: Work) -> Bool { saved_text(tab) == json.encode(work) }
 
-pub fn open_with(work: Work) -> BrowserTab {
-  tab = open_sample()
-  save_elsewhere(tab, work)
-  tab.reload()
-  tab
+// The count and the map
+
+// Moves the slider, and checks the clock if its time is given.
+pub fn go_to(tab: BrowserTab, moment: Int, clock: Str? = none) {
+  tab.type("Time of night", "{moment}")
+  if clock is some(time) { expect text_of(tab, ".clock") == time }
 }
 
-// Opens the small election, with two of its five batches counted.
-pub fn open_small() -> BrowserTab { open_with(Work { election: small_election() }) }
+pub fn click_label(tab: BrowserTab, district: Str) { tab.click(css(".label", text: district)) }
 
-// Ann takes North at once, and South is tied if Cyd has 20 in its last batch. Each has 3 seats.
-pub fn open_north_and_south(last_for_cyd: Votes) -> BrowserTab {
-  open_with(Work { election: north_and_south(3, [(0, 60, 40), (1, 30, 10), (1, 0, last_for_cyd)]) })
+// The teacher's form
+
+pub const invent_button = role(:button, "Invent an election")
+
+// In the sample's form, this is the field for Marigold's town ballots in Halide Bay.
+pub const halide_bay_town = "District 1 batch 1 orange ballots"
+
+// While a batch is sealed, this brings a question first.
+pub fn open_editor(tab: BrowserTab) { tab.click(invent_button) }
+
+pub fn fill_batch(tab: BrowserTab, title: Str, amber: Str, cyan: Str) {
+  tab.type("{title} orange ballots", amber)
+  tab.type("{title} blue ballots", cyan)
 }
 
-// A first visit, which opens the sample at 11:00 pm with nothing saved.
-pub fn open_sample() -> BrowserTab {
-  tab = open_tab("/")
-  tab.set_frame_rate(5)
-  tab
+// Changes one field of the election, even if it's sealed.
+pub fn recast(tab: BrowserTab, field: Str, entry: Str) {
+  open_editor(tab)
+  if tab.count(css(".split.sealed")) > 0 { tab.click("Show them") }
+  tab.type(field, entry)
+  tab.click("Cast these ballots")
 }
 
-pub fn link_to(election: Election, order: [Int], is_sealed: Bool = false) -> Text {
-  "/#{Handout { election, order: copy order, is_sealed }.code()}"
-}
+// Reading the page
 
 pub fn text_of(tab: BrowserTab, selector: Str) -> Text { tab.texts(css(selector)).join(" | ") }
 pub fn tallies(tab: BrowserTab) -> Text { text_of(tab, ".tallies dd") }
