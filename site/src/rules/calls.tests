@@ -1,30 +1,13 @@
-import ./election { Batch, max_batches_per_district }
-import ./fixtures { Few, Sketch, batches_from, small_election }
-import ./seats { Seats }
+import ./election { max_batches }
+import ./fixtures { Few, Sketch, Weights, first_batches_from, five_districts }
 import ./story { certain_at }
-
-// This has five districts, of which some may have no batches.
-fn election_from(sketches: [Sketch], seats: Few) -> Election {
-  var batches: List<Batch> = [Batch { id: -1, district: 0, kind: :town, amber: 1, cyan: 1 }]
-  for batch in batches_from(sketches) {
-    is_full = batches.count(other => other.district == batch.district) == max_batches_per_district
-    if batch.size() > 0 and not is_full { batches.push(batch) }
-  }
-
-  Election {
-    ..small_election(),
-    districts: ["A", "B", "C", "D", "E"],
-    batches,
-    seats: if seats == 0 { none } else { List.filled_by(5, at => Seats(at % seats + 1)) },
-  }
-}
 
 test "the tags and the stops are at the moments of certainty" (
   sketches: List<Sketch>,
-  seats: Few,
+  weights: Weights?,
   ids: List<Few>,
 ) {
-  election = election_from(sketches, seats)
+  election = five_districts(first_batches_from(sketches, max_batches), weights) else return
   night = Night(election.batches, ids.map(id => Int(id)))
   races = [Race.overall] + List.filled_by(5, at => Race.district(at))
   moments = races.map(race => certain_at(night, election.scoring(race)))

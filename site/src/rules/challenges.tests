@@ -1,6 +1,8 @@
 import random
-import ./fixtures { Few, Sketch, batches_from, small_election, weighted_sample }
-import ./seats { Seats }
+import ./fixtures {
+  Few, Sketch, Weights, batches_from, first_batches_from, five_districts, seats_from,
+  small_election, weighted_sample,
+}
 
 const by_ballots = Scoring.ballots(:overall)
 
@@ -50,11 +52,8 @@ fn every_order(ids: [Int]) -> List<List<Int>> {
 }
 
 test "a trick shot is offered just when some order can do it" (sketches: List<Sketch>) {
-  var batches = batches_from(sketches).filter(batch => batch.size() > 0)
-  batches.truncate(5)
-  if batches.is_empty() { return }
-
-  election = Election { ..small_election(), districts: ["A", "B", "C", "D", "E"], batches }
+  batches = first_batches_from(sketches, 5)
+  election = five_districts(batches, none) else return
   nights = every_order(batches.map(batch => batch.id)).map(ids => Night(batches, ids))
   possible = Stunt.all.filter(stunt => match stunt {
     :early_night | :cliffhanger =>
@@ -67,15 +66,11 @@ test "a trick shot is offered just when some order can do it" (sketches: List<Sk
 
 test "in seats, each goal is the best of every order, and is offered just when it has a point" (
   sketches: List<Sketch>,
-  weights: [Few; 5],
+  weights: Weights,
 ) {
   set_time_limit(5m)
-  var batches = batches_from(sketches).filter(batch => batch.size() > 0)
-  batches.truncate(5)
-  if batches.is_empty() { return }
-
-  seats: List<Seats> = weights.map(weight => Seats(weight + 1))
-  election = Election { ..small_election(), districts: ["A", "B", "C", "D", "E"], batches, seats }
+  (batches, seats) = (first_batches_from(sketches, 5), seats_from(weights))
+  election = five_districts(batches, weights) else return
   nights = every_order(batches.map(batch => batch.id)).map(ids => Night(batches, ids))
   offered = challenges_for(election)
   for stunt in Stunt.all {

@@ -1,4 +1,6 @@
-import ./fixtures { Few, Sketch, batches_from, small_election, weighted_sample }
+import ./fixtures {
+  Few, Sketch, Weights, first_batches_from, five_districts, small_election, weighted_sample,
+}
 import ./invent { invent }
 import ./night { Night }
 import ./sample { sample }
@@ -88,16 +90,13 @@ test "seats stay with their district when another is removed, and a new district
 
 test "the seats that the form promises are those that every night ends with" (
   sketches: List<Sketch>,
-  weights: [Few; 5],
+  weights: Weights,
   ids: List<Int>,
 ) {
   // Each district starts with a level batch, so that none is empty.
   level = List.filled_by(5, at => Sketch { district: Few(at), kind: :town, amber: 1, cyan: 1 })
-  drawn = level + sketches[..min(sketches.size, 5)]
-  batches = batches_from(drawn).filter(batch => batch.size() > 0)
-  seats: List<Seats> = weights.map(weight => Seats(weight + 1))
-  districts: List<Name> = ["A", "B", "C", "D", "E"]
-  draft = Draft(Election { ..small_election(), districts, batches, seats })
+  batches = first_batches_from(level + sketches[..min(sketches.size, 5)], 10)
+  draft = Draft(five_districts(batches, weights) else panic("it has batches"))
   cast = draft.finish()
   end = Night(cast.batches, ids).outcome(cast.scoring(:overall))
   expect (draft.seats_for(Side.amber), draft.seats_for(Side.cyan), draft.seats_for(none))

@@ -1,4 +1,4 @@
-import ./election { Batch, Election, Kind, Votes, max_batches }
+import ./election { Batch, Election, Kind, Votes, max_batches, max_batches_per_district }
 import ./sample { sample }
 import ./seats { Seats }
 
@@ -57,4 +57,30 @@ pub fn batches_from(sketches: [Sketch]) -> List<Batch> {
     Sketch { district, kind, amber, cyan } = sketches[id]
     Batch { id, district, kind, amber, cyan }
   })
+}
+
+// The first few that have any ballots, as every batch of an election does.
+pub fn first_batches_from(sketches: [Sketch], most: Size) -> List<Batch> {
+  var batches = batches_from(sketches).filter(batch => batch.size() > 0)
+  batches.truncate(most)
+  batches
+}
+
+// Each of the five districts that a sketch can be in has one of these.
+pub type Weights = [Few; 5]
+
+pub fn seats_from(weights: Weights) -> List<Seats> { weights.map(weight => Seats(weight + 1)) }
+
+// Some districts may have no batches, and each leaves out any that it has no room for. This is none
+// if there are no batches at all.
+pub fn five_districts(batches: [Batch], weights: Weights?) -> Election? {
+  var kept = List<Batch>()
+  for batch in batches {
+    is_full = kept.count(other => other.district == batch.district) == max_batches_per_district
+    if not is_full { kept.push(batch) }
+  }
+
+  if kept.is_empty() { return none }
+  seats = weights.map(drawn => seats_from(drawn))
+  Election { ..small_election(), districts: ["A", "B", "C", "D", "E"], batches: kept, seats }
 }

@@ -1,4 +1,6 @@
-import ./fixtures { Few, Sketch, batches_from, one_seat_each, weighted_sample }
+import ./fixtures {
+  Sketch, Weights, batches_from, first_batches_from, one_seat_each, seats_from, weighted_sample,
+}
 import ./story { certain_at }
 
 fn moments(batches: [Batch], seats: List<Seats>) -> List<Int> {
@@ -40,12 +42,10 @@ fn moments_by_search(batches: [Batch], seats: [Seats]) -> List<Int> {
   [soonest, latest]
 }
 
-test "no order is certain sooner or later" (sketches: List<Sketch>, weights: [Few; 5]) {
-  var batches = batches_from(sketches).filter(batch => batch.size() > 0)
-  batches.truncate(9)
+test "no order is certain sooner or later" (sketches: List<Sketch>, weights: Weights) {
+  (batches, seats) = (first_batches_from(sketches, 9), seats_from(weights))
   if batches.is_empty() { return }
 
-  seats: List<Seats> = weights.map(weight => Seats(weight + 1))
   expect moments(batches, seats) == moments_by_search(batches, seats)
 }
 
