@@ -21,6 +21,25 @@ pub fn small_election() -> Election {
   }
 }
 
+// The sample's tagged frames, as `visit.tagged` reads them.
+pub const sample_tags: List<Text> = [
+  "8:15 pm, Latent Moor, Country, Called for Indigo",
+  "10:15 pm, Shutterby, Town, Called for Indigo",
+  "12:30 am, Fogmere, Mail, Called for Indigo",
+  "1:00 am, Dodgeburn, Mail, Called for Marigold",
+  "1:15 am, Halide Bay, Mail, Called for Marigold",
+  "1:30 am, Fixmouth, Mail, Called for Marigold, Certain",
+  "1:45 am, Grainford, Mail, Called for Marigold",
+  "2:00 am, Loupe Valley, Mail, Called for Marigold",
+]
+
+// The times of the sample's calls after 11:00 pm, which is when a first visit opens.
+pub const late_calls: List<Text> = [
+  "12:30 am", "1:00 am", "1:15 am", "1:30 am", "1:45 am", "2:00 am",
+]
+
+pub fn sample_reversed() -> List<Int> { sample.batches.map(batch => batch.id).reversed() }
+
 // Marigold wins by 5 seats to 3.
 pub fn one_seat_each() -> Election { Election { ..sample, seats: [1, 1, 1, 1, 1, 1, 1, 1] } }
 

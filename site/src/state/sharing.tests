@@ -1,12 +1,12 @@
 import test_tabs { BrowserTab, css, open_tab, wait }
 import ../rules/election { Election }
-import ../rules/fixtures { small_election, weighted_sample }
+import ../rules/fixtures { sample_reversed, small_election, weighted_sample }
 import ../rules/invent { invent }
 import ../rules/sample { sample }
 import ../rules/work { Print, Work }
 import ../views/visit {
   each_hearing, film, has_saved, link_from, link_to, open_at, open_sample, open_small, open_with,
-  save_elsewhere, seal_elsewhere, seat_tallies, tallies, text_of,
+  save_elsewhere, seat_tallies, tallies, text_of,
 }
 
 with test_tabs
@@ -46,76 +46,12 @@ test "a link that was cut short changes nothing" {
   expect tallies(tab) == "30 | 170 | 300"
 }
 
-test "a sealed link isn't spoiled by a tab that was already open" {
-  set_time_limit(2m)
-  teacher = open_small()
-  teacher.click("No peeking")
-  old_tab = open_tab("/", browser: "student")
-  _ = open_tab(link_from(teacher), browser: "student")
-  wait(100ms)
-  expect text_of(old_tab, ".race, .headline") == "Twoshire | Nothing counted yet"
-  old_tab.click("Next batch")
-  expect tallies(old_tab) == "10 | 110 | 380"
-}
-
-test "a sealed link isn't spoiled by a tab that slept while it was opened" {
-  set_time_limit(2m)
-  tab = open_tab("/")
-  save_elsewhere(tab, Work { election: small_election() }, hearing: :slept_through)
-  seal_elsewhere(tab, true, hearing: :slept_through)
-  tab.click("Reverse")
-  expect text_of(tab, ".race, .headline") == "Twoshire | Nothing counted yet"
-}
-
 test "a link asks before it replaces work that was saved while the tab slept" {
   set_time_limit(2m)
   tab = open_tab("/")
   save_elsewhere(tab, Work { election: invent(1) }, hearing: :slept_through)
   tab.visit(link_to(small_election(), []))
   expect tab.is_visible("Keep mine") and text_of(tab, ".race") == invent(1).place
-}
-
-fn sample_reversed() -> List<Int> { sample.batches.map(batch => batch.id).reversed() }
-
-test "a student's unsealed link leaves the teacher's screen sealed" {
-  set_time_limit(2m)
-  tab = open_sample()
-  tab.click("No peeking")
-  tab.visit(link_to(sample, sample_reversed()))
-  for is_reloaded in [false, true] {
-    if is_reloaded { tab.reload() }
-    expect tab.is_checked("No peeking") and text_of(tab, ".clock") == "8:00 pm"
-    expect tallies(tab) == "0 | 0 | 56,064" and tab.count(css(".split.sealed")) == 24
-    expect not tab.is_visible("On the line") and not tab.is_visible("Trick shots")
-  }
-
-  tab.click("Skip to the end")
-  expect tab.is_visible("On the line") and tab.is_visible("Trick shots")
-  expect film(tab).starts_with("1,148 1,195 ")
-}
-
-test "an unsealed link to another election opens sealed, in every tab" {
-  set_time_limit(2m)
-  tab = open_with(Work { election: Election { ..small_election(), place: "Mine" } })
-  other = open_tab("/")
-  tab.click("No peeking")
-  tab.visit(link_to(small_election(), []))
-  tab.click("Open it")
-  wait(100ms)
-  for seen in [tab, other] {
-    expect seen.is_checked("No peeking") and tallies(seen) == "0 | 0 | 500"
-    expect text_of(seen, ".race, .headline") == "Twoshire | Nothing counted yet"
-  }
-}
-
-test "after a link, No peeking is on if it was on here or in the link" {
-  set_time_limit(2m)
-  (was_sealed, has_seal) = (each(false, true), each(false, true))
-  tab = open_small()
-  if was_sealed { tab.click("No peeking") }
-  tab.visit(link_to(small_election(), [], is_sealed: has_seal))
-  expect tab.is_checked("No peeking") == (was_sealed or has_seal)
-  expect tallies(tab) == "0 | 0 | 500"
 }
 
 fn first_frame(tab: BrowserTab) -> Text { text_of(tab, ".film li:first-child :is(strong, .kind)") }

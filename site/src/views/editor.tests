@@ -87,28 +87,6 @@ test "only whole numbers of ballots are taken, and a form isn't lost by a slip" 
   expect not tab.is_visible("Cast these ballots") and film(tab) == "10 20 160 70 10"
 }
 
-test "Redo doesn't show how sealed ballots end" {
-  set_time_limit(2m)
-  tab = open_small()
-  tab.click("No peeking")
-  open_editor(tab)
-  tab.click("Show them")
-  fill_batch(tab, "District 1 batch 1", "0", "200")
-  tab.click("Cast these ballots")
-  tab.click("Undo")
-  tab.click("Skip to the end")
-  tab.click("Redo")
-  expect tallies(tab) == "0 | 0 | 500"
-
-  // The switch itself never moves the count.
-  tab.click("No peeking")
-  expect tallies(tab) == "0 | 0 | 500"
-  tab.click("Next batch")
-  tab.click("Undo")
-  tab.click("No peeking")
-  expect tallies(tab) == "10 | 110 | 380"
-}
-
 test "a form that was left open doesn't erase ballots that were cast in another tab" {
   set_time_limit(2m)
   tab = open_small()

@@ -1,22 +1,9 @@
 import test_tabs { css, wait }
-import ../rules/fixtures { weighted_sample }
+import ../rules/fixtures { sample_tags, weighted_sample }
 import ../rules/work { Work }
-import ./visit {
-  click_label, go_to, open_north_and_south, open_sample, save_elsewhere, tagged, text_of,
-}
+import ./visit { click_label, open_north_and_south, open_sample, save_elsewhere, tagged, text_of }
 
 with test_tabs
-
-const sample_tags: List<Text> = [
-  "8:15 pm, Latent Moor, Country, Called for Indigo",
-  "10:15 pm, Shutterby, Town, Called for Indigo",
-  "12:30 am, Fogmere, Mail, Called for Indigo",
-  "1:00 am, Dodgeburn, Mail, Called for Marigold",
-  "1:15 am, Halide Bay, Mail, Called for Marigold",
-  "1:30 am, Fixmouth, Mail, Called for Marigold, Certain",
-  "1:45 am, Grainford, Mail, Called for Marigold",
-  "2:00 am, Loupe Valley, Mail, Called for Marigold",
-]
 
 test "a first visit tags eight calls, ahead of the count too, whichever race is watched" {
   set_time_limit(2m)
@@ -78,19 +65,6 @@ test "a screen reader finds the tags in their batch's item, after its ballots" {
   expect text_of(tab, ".film li:last-child :is(.votes, .tag)")
     == "0 to 21 | Called for Cyd | Certain"
   expect tab.count(css(".tag[aria-hidden], [aria-hidden] .tag")) == 0
-}
-
-test "with No peeking, a batch has its tags only once it's counted" {
-  set_time_limit(2m)
-  tab = open_sample()
-  tab.click("No peeking")
-  for (moment, shown) in [(12, 2), (17, 2), (18, 3), (21, 5), (22, 6), (24, 8), (0, 0)] {
-    go_to(tab, moment)
-    expect tagged(tab) == sample_tags[..shown]
-  }
-
-  tab.click("No peeking")
-  expect tagged(tab) == sample_tags
 }
 
 test "the gap holds still while a dragged batch pushes a tagged one into the next row" {

@@ -3,6 +3,7 @@ import ./visit {
   click_label, film, go_to, is_within, next_call_button, open_north_and_south, open_sample,
   open_small, saved_text, stops, tallies, text_of,
 }
+import ../rules/fixtures { late_calls }
 
 with test_tabs
 
@@ -50,8 +51,6 @@ test "stepping by hand stops a running count" {
   wait(3s)
   expect text_of(tab, ".clock") == "8:45 pm"
 }
-
-const late_calls: List<Text> = ["12:30 am", "1:00 am", "1:15 am", "1:30 am", "1:45 am", "2:00 am"]
 
 test "Next call stops at each of the sample's calls, and changes no order or ballot" {
   set_time_limit(2m)
@@ -122,15 +121,6 @@ test "Next call stops for a tie, and just once for a batch with two tags" {
   tab = open_north_and_south(last_for_cyd)
   expect text_of(tab, ".clock") == "8:15 pm"
   expect stops(tab).join(", ") == times
-}
-
-test "with No peeking, Next call keeps its time to itself, and makes the same stops" {
-  set_time_limit(2m)
-  tab = open_sample()
-  tab.click("No peeking")
-  tab.click("Next call")
-  expect text_of(tab, ".clock") == "12:30 am" and tab.count(css(".split.sealed")) == 6
-  expect stops(tab) == late_calls[1..]
 }
 
 test "the buttons and the slider share a line on a phone" {
