@@ -134,6 +134,28 @@ test "a batch that the keys lift stays in its gap, however the page is scrolled 
   }
 }
 
+test "the gap holds still while a dragged batch pushes a tagged one into the next row" {
+  set_time_limit(2m)
+  tab = open_sample()
+  tab.resize(360, 2600)
+  wait(1s)
+
+  // Shutterby town ends the third row of three, and has its only tag.
+  (strip, shutterby) = (css(".film"), tab.bounding_box(css(".film li:nth-child(9)")))
+  third_row_end = shutterby.y + shutterby.height - tab.bounding_box(strip).y
+  tab.point_at(strip, 270.0, third_row_end + 50.0)
+  tab.pointer_down()
+  for rise in [-20.0, 10.0, 20.0, 40.0] {
+    gaps = [160.0, 161.0, 160.0].map(x => {
+      tab.point_at(strip, x, third_row_end - rise)
+      wait(400ms)
+      tab.bounding_box(gap)
+    })
+
+    expect gaps[0] == gaps[1] and gaps[1] == gaps[2]
+  }
+}
+
 fn open_on_phone() -> BrowserTab {
   tab = open_blank_tab()
   tab.add_touch_screen()

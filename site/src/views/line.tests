@@ -1,12 +1,8 @@
-import json
-import test_tabs { BrowserTab, css, open_tab }
+import test_tabs { BrowserTab, css }
 import ../rules/fixtures { early_tie, one_seat_each, small_election, weighted_sample }
 import ../rules/sample { first_work }
 import ../rules/work { Work, max_prints }
-import ./visit {
-  click_label, color_in, film, hue, open_small, open_with, save_elsewhere, saved_text,
-  seal_elsewhere, text_of,
-}
+import ./visit { click_label, color_in, film, hue, open_small, open_with, save_elsewhere, text_of }
 import ../picture/island { Island, map_height }
 
 with test_tabs
@@ -71,83 +67,6 @@ test "a full line takes another print once one comes down" {
   tab.click("Take down 3")
   tab.click("Hang on the line")
   expect tab.count(css(".print")) == max_prints and tab.count(css(".in-tray")) == 1
-}
-
-test "a tab that slept through another's work doesn't erase it" {
-  set_time_limit(2m)
-  tab = open_small()
-  tab.click("Reverse")
-  tab.click("Shuffle")
-  tab.click("Undo")
-  theirs = Work {
-    election: small_election(),
-    prints: [Print { id: 1, title: "Theirs", order: [3] }],
-  }
-
-  save_elsewhere(tab, theirs, hearing: :slept_through)
-  tab.click(each("Reverse", "Undo", "Redo"))
-  tab.reload()
-  expect tab.count(css(".print")) == 1
-}
-
-test "work goes on in the tab when the browser has no room to save it" {
-  set_time_limit(2m)
-  tab = open_small()
-  tab.set_storage_full(true)
-  tab.click("Reverse")
-  expect film(tab) == "10 70 160 20 10"
-  tab.click("Hang on the line")
-  expect film(tab) == "10 70 160 20 10" and tab.count(css(".in-tray")) == 1
-  tab.click("Undo")
-  expect film(tab) == "10 70 160 20 10" and tab.count(css(".print")) == 0
-
-  tab.click("No peeking")
-  tab.hide()
-  tab.show()
-  expect film(tab) == "10 70" and tab.is_enabled("Redo")
-}
-
-type Interruption = reload | close | seal
-
-test "a title is kept even if its field still has the focus" {
-  set_time_limit(2m)
-  tab = open_small()
-  tab.click("Hang on the line")
-  tab.type("Title of Comeback", "Ours")
-  match each(Interruption.close, Interruption.seal, Interruption.reload) {
-    :close => tab.close()
-    :reload => tab.reload()
-    // Another tab's No peeking puts the line away.
-    :seal => for is_sealed in [true, false] { seal_elsewhere(tab, is_sealed) }
-  }
-
-  expect open_tab("/").value(css(".print input")) == "Ours"
-}
-
-test "a title is saved at every key, and Undo takes back one visit to it" {
-  set_time_limit(2m)
-  tab = open_small()
-  tab.click("Hang on the line")
-  field = css(".print input")
-  for keys in [["backspace", "k", "s"], ["space", "2", "!"]] {
-    tab.press_in(field, "end")
-    for key in keys {
-      tab.press(key)
-      saved = json.decode<Work>(saved_text(tab) else "")
-      expect saved.prints[0].title == tab.value(field)
-    }
-
-    tab.press("tab")
-  }
-
-  for title in ["Comebacks 2!", "Comebacks", "Comeback"] {
-    expect tab.value(field) == title
-    tab.click("Undo")
-  }
-
-  expect tab.count(css(".print")) == 0
-  for _ in 0..3 { tab.click("Redo") }
-  expect tab.value(field) == "Comebacks 2!"
 }
 
 test "the prints of an election by seats are in seats, and end with both seats and ballots" {

@@ -2,12 +2,32 @@ import test_tabs { BrowserTab, css }
 import ../rules/fixtures { early_tie, one_seat_each, weighted_sample }
 import ../rules/work { Work }
 import ./visit {
-  click_label, go_to, open_north_and_south, open_with, seat_tallies, tallies, text_of,
+  click_label, go_to, open_north_and_south, open_small, open_with, seat_tallies, tallies, text_of,
 }
 
 with test_tabs
 
 fn verdict(tab: BrowserTab) -> Text { text_of(tab, ".headline, .scoreboard .certain") }
+
+test "the scoreboard follows the count, batch by batch" {
+  tab = open_small()
+  expect text_of(tab, ".clock, .progress") == "8:30 pm | 2 of 5 batches in"
+  expect text_of(tab, ".tallies dt") == "Ann | Cyd | Uncounted"
+  expect tallies(tab) == "30 | 170 | 300"
+  expect text_of(tab, ".headline") == "Cyd leads, for now"
+  expect text_of(tab, ".reason") == "No call: a lead of 140 doesn't exceed 300 uncounted."
+
+  go_to(tab, 4)
+  expect text_of(tab, ".headline") == "Ann wins"
+  expect text_of(tab, ".reason") == "Called: a lead of 40 exceeds 20 uncounted."
+
+  tab.click("Previous batch")
+  expect tallies(tab) == "190 | 210 | 100"
+  tab.click("Skip to the end")
+  expect tallies(tab) == "270 | 230 | 0" and tab.is_disabled("Next batch")
+  tab.click("Back to the start")
+  expect tallies(tab) == "0 | 0 | 500" and tab.is_disabled("Previous batch")
+}
 
 test "with one seat each, the sample's headline follows the seats and not the ballots" {
   set_time_limit(2m)

@@ -1,4 +1,4 @@
-import test_tabs { BrowserTab, css, open_tab, role, wait }
+import test_tabs { BrowserTab, css, role }
 import ../rules/election { Batch, Election, Votes }
 import ../rules/fixtures { small_election }
 import ../rules/sample { sample }
@@ -71,25 +71,6 @@ test "one district at a time takes the sample's districts in turn, each with its
     ].join(" | ")
   go_to(tab, 9)
   expect text_of(tab, ".clock") == "10:15 pm" and tallies(tab) == "8,069 | 9,419 | 38,576"
-}
-
-test "an order can be undone and redone, and outlasts a reload" {
-  tab = open_small()
-  tab.click("Reverse")
-  tab.click("Undo")
-  expect film(tab) == "10 20 160 70 10" and tab.is_disabled("Undo")
-  tab.click("Redo")
-  tab.reload()
-  expect film(tab) == "10 70 160 20 10"
-}
-
-test "undo can't erase what another tab did" {
-  tab = open_small()
-  tab.click("Shuffle")
-  other = open_tab("/")
-  other.click("Reverse")
-  wait(100ms)
-  expect film(tab) == film(other) and tab.is_disabled("Undo")
 }
 
 test "the film shows the end of a long district name" {

@@ -1,4 +1,4 @@
-import test_tabs { css, wait }
+import test_tabs { css }
 import ../rules/fixtures { sample_tags, weighted_sample }
 import ../rules/work { Work }
 import ./visit { click_label, open_north_and_south, open_sample, save_elsewhere, tagged, text_of }
@@ -65,26 +65,4 @@ test "a screen reader finds the tags in their batch's item, after its ballots" {
   expect text_of(tab, ".film li:last-child :is(.votes, .tag)")
     == "0 to 21 | Called for Cyd | Certain"
   expect tab.count(css(".tag[aria-hidden], [aria-hidden] .tag")) == 0
-}
-
-test "the gap holds still while a dragged batch pushes a tagged one into the next row" {
-  set_time_limit(2m)
-  tab = open_sample()
-  tab.resize(360, 2600)
-  wait(1s)
-
-  // Shutterby town ends the third row of three, and has its only tag.
-  (film, shutterby) = (css(".film"), tab.bounding_box(css(".film li:nth-child(9)")))
-  third_row_end = shutterby.y + shutterby.height - tab.bounding_box(film).y
-  tab.point_at(film, 270.0, third_row_end + 50.0)
-  tab.pointer_down()
-  for rise in [-20.0, 10.0, 20.0, 40.0] {
-    gaps = [160.0, 161.0, 160.0].map(x => {
-      tab.point_at(film, x, third_row_end - rise)
-      wait(400ms)
-      tab.bounding_box(css(".film > li:not(:has(.frame))"))
-    })
-
-    expect gaps[0] == gaps[1] and gaps[1] == gaps[2]
-  }
 }

@@ -7,26 +7,6 @@ import ../rules/fixtures { late_calls }
 
 with test_tabs
 
-test "the scoreboard follows the count, batch by batch" {
-  tab = open_small()
-  expect text_of(tab, ".clock, .progress") == "8:30 pm | 2 of 5 batches in"
-  expect text_of(tab, ".tallies dt") == "Ann | Cyd | Uncounted"
-  expect tallies(tab) == "30 | 170 | 300"
-  expect text_of(tab, ".headline") == "Cyd leads, for now"
-  expect text_of(tab, ".reason") == "No call: a lead of 140 doesn't exceed 300 uncounted."
-
-  go_to(tab, 4)
-  expect text_of(tab, ".headline") == "Ann wins"
-  expect text_of(tab, ".reason") == "Called: a lead of 40 exceeds 20 uncounted."
-
-  tab.click("Previous batch")
-  expect tallies(tab) == "190 | 210 | 100"
-  tab.click("Skip to the end")
-  expect tallies(tab) == "270 | 230 | 0" and tab.is_disabled("Next batch")
-  tab.click("Back to the start")
-  expect tallies(tab) == "0 | 0 | 500" and tab.is_disabled("Previous batch")
-}
-
 test "the count pauses, stops at the end, and starts again from nothing" {
   tab = open_small()
   tab.click("Count")
