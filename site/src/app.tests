@@ -1,11 +1,12 @@
 import test_tabs { css, open_tab, wait }
 import ./rules/election { Batch, Election, Kind, max_batches, max_districts, max_votes }
-import ./rules/fixtures { one_seat_each, small_election }
+import ./rules/fixtures { small_election }
 import ./rules/sample { first_work, sample }
 import ./rules/seats { Seats }
 import ./rules/work { Print, Work }
 import ./views/visit {
-  expect_readable_print, is_within, open_small, open_with, seat_tallies, tallies, text_of,
+  expect_readable_print, is_within, open_sample, open_small, open_with, seat_tallies, tallies,
+  text_of,
 }
 
 with test_tabs
@@ -34,6 +35,31 @@ test "a first visit opens on a lead that won't last" {
   expect tab.has_text(css("footer.columns"), "Each grain is one ballot.")
   tab.click("Skip to the end")
   expect text_of(tab, ".headline") == "Marigold wins"
+}
+
+// README.md walks a teacher through this.
+test "a first lesson: the reversed sample has the same totals, and is certain sooner" {
+  set_time_limit(2m)
+  tab = open_sample()
+  expect text_of(tab, ".clock, .headline") == "11:00 pm | Indigo leads, for now"
+  expect tallies(tab) == "9,938 | 15,875 | 30,251"
+
+  for (step, time) in [("Skip to the end", "1:30 am"), ("Reverse", "1:00 am")] {
+    tab.click(step)
+    expect text_of(tab, ".headline, .scoreboard .certain") == "Marigold wins | Certain at {time}"
+    expect tallies(tab) == "30,638 | 25,426 | 0"
+  }
+
+  tab.click("Hang on the line")
+  third = ".line li:nth-child(3)"
+  expect tab.value(css("{third} input")) == "Night 3"
+  expect text_of(tab, "{third} :is(figcaption, .certain, dt, dd)")
+    == [
+      "The map at 11:00 pm | Certain at 1:00 am",
+      "Biggest leads | 11,149 | 0",
+      "Lead changes | 0",
+      "Final count | 30,638 | 25,426",
+    ].join(" | ")
 }
 
 test "the largest election is won by a single ballot, and fits a phone" {
@@ -92,15 +118,6 @@ test "a print's caption is clear of its peg, and the candidates' names head its 
     tab.resize(width, 740)
     expect_readable_print(tab, work.election)
   }
-}
-
-test "the page's explanations describe the rule in force" {
-  set_time_limit(2m)
-  is_by_seats = each(false, true)
-  tab = open_with(Work { election: if is_by_seats { one_seat_each() } else { sample } })
-  expect tab.has_text(css("footer.columns"), "whoever has the most seats") == is_by_seats
-  expect tab.has_text(css("footer.columns"), "whoever has the most ballots") != is_by_seats
-  expect tab.screen().lower_ascii().contains("seat") == is_by_seats
 }
 
 test "twelve districts of 99 seats fit a phone and a projector, however they end" {

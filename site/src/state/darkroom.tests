@@ -1,8 +1,10 @@
 import json
 import test_tabs { css, open_blank_tab, open_tab, wait }
-import ../rules/fixtures { small_election }
+import ../rules/fixtures { north_and_south, small_election }
 import ../rules/invent { invent }
-import ../views/visit { Hearing, film, open_small, save_elsewhere, saved_text, seal_elsewhere }
+import ../views/visit {
+  Hearing, film, open_small, open_with, save_elsewhere, saved_text, seal_elsewhere,
+}
 
 with test_tabs
 
@@ -16,6 +18,15 @@ test "an order can be undone and redone, and outlasts a reload" {
   tab.click("Redo")
   tab.reload()
   expect film(tab) == "10 70 160 20 10"
+}
+
+test "Undo goes back just 200 steps" {
+  set_time_limit(10m)
+  tab = open_with(Work { election: north_and_south(1, [(0, 1, 0), (1, 2, 0)]) })
+  expect film(tab) == "1 2"
+  for _ in 0..201 { tab.click("Reverse") }
+  for _ in 0..200 { tab.click("Undo") }
+  expect tab.is_disabled("Undo") and film(tab) == "2 1"
 }
 
 test "work goes on in the tab when the browser has no room to save it" {

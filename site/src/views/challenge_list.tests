@@ -1,7 +1,7 @@
 import test_tabs { css }
 import ../rules/fixtures { north_and_south, one_seat_each }
 import ../rules/work { Work }
-import ./visit { open_small, open_with, text_of }
+import ./visit { fill_batch, open_editor, open_sample, open_small, open_with, tallies, text_of }
 
 with test_tabs
 
@@ -56,4 +56,22 @@ test "no challenge is offered if every district's seats go to nobody" {
   tab = open_with(Work { election: north_and_south(2, [(0, 9, 1), (0, 1, 9), (1, 4, 4)]) })
   expect tab.count(css(".brief")) == 0
   expect tab.is_visible("Every district is tied, so there's no trick to play.")
+}
+
+test "no challenge is offered if every batch is evenly split, and the tie is certain at the end" {
+  set_time_limit(5m)
+  tab = open_sample()
+  open_editor(tab)
+  for district in 1..=8 {
+    for batch in 1..=3 {
+      fill_batch(tab, "District {district} batch {batch}", "5", "5")
+    }
+  }
+
+  tab.click("Cast these ballots")
+  expect tab.count(css(".brief")) == 0
+  expect tab.is_visible("Every batch is evenly split, so there's no trick to play.")
+  tab.click("Skip to the end")
+  expect text_of(tab, ".headline, .scoreboard .certain") == "It's a tie | Certain at 2:00 am"
+  expect tallies(tab) == "120 | 120 | 0"
 }

@@ -2,7 +2,7 @@ import test_tabs { role }
 import ../rules/election { Batch, Election }
 import ../rules/fixtures { small_election }
 import ../rules/work { Work }
-import ./visit { open_small, open_with, save_elsewhere, text_of }
+import ./visit { open_sample, open_small, open_with, save_elsewhere, text_of }
 
 with test_tabs
 
@@ -38,4 +38,15 @@ test "the desk gives each district's seats, and only while the election has them
   save_elsewhere(tab, Work { election: small_election() })
   expect text_of(tab, "th") == "District | Ann | Cyd | Lead | Uncounted | Call"
   expect text_of(tab, "tbody td:nth-child(-n + 2)") == "North | 20 | South | 10"
+}
+
+test "the heading Lead sorts the districts by the size of their leads, whoever has them" {
+  set_time_limit(2m)
+  tab = open_sample()
+  tab.click(role(:button, "Lead"))
+  expect text_of(tab, "tbody td:is(:nth-child(1), :nth-child(4))")
+    == [
+      "Halide Bay | 227 | Fixmouth | 394 | Dodgeburn | 416 | Fogmere | 771 | Grainford | 817",
+      "Loupe Valley | 995 | Shutterby | 1,342 | Latent Moor | 1,429",
+    ].join(" | ")
 }

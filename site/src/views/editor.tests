@@ -66,6 +66,22 @@ test "removing a district during a count leaves the other with its own batches" 
   expect tallies(tab) == "80 | 120 | 0"
 }
 
+test "the form stops offering districts and batches once there's no room for them" {
+  set_time_limit(2m)
+  tab = open_sample()
+  open_editor(tab)
+  for _ in 0..4 { tab.click("Add a district") }
+  expect tab.is_disabled("The map is full") and not tab.is_visible("Add a district")
+  tab.click("Remove District 12")
+  expect tab.is_enabled("Add a district") and not tab.is_visible("The map is full")
+
+  for _ in 0..3 { tab.click("Add a town batch to District 1") }
+  for kind in ["town", "country", "mail"] {
+    expect tab.is_disabled("Add a {kind} batch to District 1")
+    expect tab.is_enabled("Add a {kind} batch to District 2")
+  }
+}
+
 test "only whole numbers of ballots are taken, and a form isn't lost by a slip" {
   set_time_limit(2m)
   tab = open_small()
@@ -291,6 +307,27 @@ test "choosing Most seats keeps every order and recounts the line, and Undo take
   tab.click("Cast these ballots")
   expect text_of(tab, ".print .certain") == "Certain at 1:45 am | Certain at 12:45 am"
   expect film(tab) == order
+}
+
+test "the form keeps seats while it's open, but an election by Most ballots forgets them" {
+  set_time_limit(2m)
+  tab = open_sample()
+  open_editor(tab)
+  tab.type("Won by", "Most seats")
+  expect tab.value("District 2 name") == "Shutterby"
+  tab.type("District 2 seats", "3")
+  tab.click("Cast these ballots")
+
+  open_editor(tab)
+  for rule in ["Most ballots", "Most seats"] { tab.type("Won by", rule) }
+  expect tab.value("District 2 seats") == "3"
+  tab.type("Won by", "Most ballots")
+  tab.click("Cast these ballots")
+
+  open_editor(tab)
+  tab.type("Won by", "Most seats")
+  expect tab.value("District 2 seats") == "1"
+  expect text_of(tab, ".totals") == "Every night will end 5 seats to 3, and 30,638 to 25,426"
 }
 
 test "the form refuses seats that aren't from 1 to 99, names the district and changes nothing" {
