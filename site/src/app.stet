@@ -11,11 +11,12 @@ import ./views/strip { Strip }
 import ./views/transport { Transport }
 import ./views/tray { Tray }
 import ./state/darkroom
+import ./state/no_peeking
 import ./state/playback
 
 // Nothing but its own switch turns No peeking off.
-claim never uses darkroom.lift_seal except [playback.set_sealed]
-claim never uses playback.set_sealed except [Masthead]
+claim never uses darkroom.lift_seal except [no_peeking.set_sealed]
+claim never uses no_peeking.set_sealed except [Masthead]
 
 // A new election never replaces saved work without asking, whether it's from the form or a link.
 claim before darkroom.start_afresh(_) {
@@ -38,7 +39,7 @@ view Page() {
         <Scoreboard/>
       </div>
       <Strip/>
-      if playback.has_secrets {
+      if no_peeking.has_secrets {
         <p class="muted">
           "The trick shots and the line would give away the result, so they're put away until the count ends."
         </p>

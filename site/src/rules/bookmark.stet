@@ -12,7 +12,8 @@ pub fn Bookmark.new(election: Election, night: Night, moment: Size) -> Bookmark 
   Bookmark { election, counted: copy night.order[..moment] }
 }
 
-// The moment to show of the night that's now in the tray.
+// The moment to show of the night that's now in the tray. state/no_peeking.stet says what the test
+// of the election is for.
 pub fn Bookmark.moment_in(self, election: Election, night: Night, is_sealed: Bool) -> Size {
   spec same_time = min(@counted.size, night.end())
   claim if is_sealed { result <= same_time } else { result == same_time }

@@ -6,15 +6,13 @@ import ./darkroom
 
 const time_per_batch = 900ms
 
-// The page opens partway through a night, so that there's already something in the tray. But that
-// would spoil a sealed one.
-var bookmark = bookmark_at(if darkroom.is_sealed { 0 } else { darkroom.night.end() / 2 })
+// The page opens partway through a night, so that there's already something in the tray.
+var bookmark = bookmark_at(darkroom.night.end() / 2)
 
 pub var is_playing = false
 
 pub live moment = @bookmark.moment_in(darkroom.election, darkroom.night, darkroom.is_sealed)
 pub live is_over = @moment == darkroom.night.end()
-pub live has_secrets = darkroom.is_sealed and not @is_over
 
 fn bookmark_at(wanted: Int) -> Bookmark {
   Bookmark(darkroom.election, darkroom.night, wanted.clamp(0, darkroom.night.end()))
@@ -22,11 +20,8 @@ fn bookmark_at(wanted: Int) -> Bookmark {
 
 fn set_position(wanted: Int) { @bookmark = bookmark_at(wanted) }
 
-pub fn set_sealed(wanted: Bool) {
-  // The switch leaves the count where it is, even if the election has been swapped.
-  set_position(@moment)
-  if wanted { darkroom.put_on_seal() } else { darkroom.lift_seal() }
-}
+// Moves the bookmark to the moment that's showing, without pausing the count.
+pub fn mark_this_moment() { set_position(@moment) }
 
 var chosen_district: Size? = none
 
@@ -52,6 +47,8 @@ pub fn play_or_pause() {
   @is_playing = not @is_playing
 }
 
+// A night that has just been cast, opened or replayed is watched whole and from its start. That's
+// so with or without No peeking, and even if the election is the same.
 pub fn rewind() {
   go_to(0)
   @chosen_district = none
@@ -63,13 +60,6 @@ pub fn replay(order: [Int]) {
   rewind()
   @is_playing = true
   Window.scroll_to("top")
-}
-
-// A sealed election is counted afresh, even if it's the one that the bookmark was left in.
-task start_each_sealed_election_over {
-  restart on darkroom.election
-
-  if darkroom.is_sealed { go_to(0) }
 }
 
 task count_batches {

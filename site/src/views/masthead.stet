@@ -1,7 +1,6 @@
 import icons { Icon }
-import widgets/dialog
 import ../state/darkroom
-import ../state/playback
+import ../state/no_peeking
 import ../state/sharing
 import ./editor { Editor }
 
@@ -11,7 +10,7 @@ pub view Masthead() {
   action open_editor() {
     skip if running
 
-    if await may_show_ballots() { @is_editing = true }
+    if await no_peeking.may_show_ballots() { @is_editing = true }
   }
 
   <header class="masthead">
@@ -25,7 +24,7 @@ pub view Masthead() {
           type="checkbox"
           role="switch"
           checked={darkroom.is_sealed}
-          on.change={playback.set_sealed(checked)}
+          on.change={no_peeking.set_sealed(checked)}
         />
         "No peeking"
       </label>
@@ -56,15 +55,4 @@ pub view Masthead() {
     </div>
   </header>
   if @is_editing { <Editor on.close={@is_editing = false}/> }
-}
-
-fn may_show_ballots() -> Bool {
-  darkroom.catch_up()
-  if not playback.has_secrets { return true }
-  await dialog.confirm(
-    "Show the sealed ballots?",
-    detail: "The form lists every ballot, and how the night will end.",
-    accept: "Show them",
-    decline: "Keep them sealed",
-  )
 }

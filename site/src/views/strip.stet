@@ -6,6 +6,7 @@ import ../rules/election { Batch, Kind }
 import ../rules/recipes { Recipe }
 import ../rules/words
 import ../state/darkroom
+import ../state/no_peeking
 import ../state/playback
 import ./line { HangButton }
 
@@ -32,7 +33,7 @@ pub view Strip() {
         <button on.click={darkroom.reorder(darkroom.night.ids().reversed())}>
           <Icon name={icons.arrow_left_right}/>"Reverse"
         </button>
-        if not playback.has_secrets { <HangButton/> }
+        if not no_peeking.has_secrets { <HangButton/> }
       </div>
     </header>
     <Sortable

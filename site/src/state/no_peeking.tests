@@ -8,11 +8,10 @@ import ../rules/fixtures {
   late_calls, sample_reversed, sample_tags, small_election, south_ending_with, weighted_sample,
 }
 import ../rules/invent { invent }
-import ../rules/night { Night }
 import ../rules/recipes { Recipe }
 import ../rules/sample { sample }
 import ../rules/work { Print, Work }
-import ./visit {
+import ../views/visit {
   Hearing, click_label, each_source, fill_batch, film, go_to, halide_bay_town, invent_button,
   link_from, link_to, next_call_button, open_editor, open_sample, open_small, open_with, recast,
   save_elsewhere, seal_elsewhere, seat_tallies, stops, tagged, tallies, text_of,
@@ -218,6 +217,15 @@ test "the seal outlasts a reload, and lifts as the batches are counted" {
   expect tab.is_visible("On the line")
 }
 
+test "switching No peeking off leaves the count where a reorder took it" {
+  set_time_limit(2m)
+  tab = open_small()
+  tab.click("No peeking")
+  tab.click("Reverse")
+  tab.click("No peeking")
+  expect count_of(tab) == "8:00 pm | 0 | 0 | 500"
+}
+
 // Reordering a sealed night
 
 test "reversing a sealed night doesn't show the batches that were due last" {
@@ -361,6 +369,43 @@ test "a count that's running doesn't run on into another sealed election" {
   tab.click("Count")
   wait(1s)
   expect count_of(tab) == "8:15 pm | 512 | 1,894 | 53,658"
+}
+
+test "a sealed page shows no counted batch even as it opens" {
+  set_time_limit(2m)
+  tab = open_small()
+  tab.click("No peeking")
+  tab.click("Back to the start")
+  always(() => tab.count(css(".frame.counted")) == 0, () => tab.reload())
+  expect count_of(tab) == "8:00 pm | 0 | 0 | 500"
+}
+
+// The batches are the same, so only the election itself can tell the bookmark that it's stale.
+fn small_by_seats() -> Work {
+  Work { election: Election { ..small_election(), seats: [1, 2] } }
+}
+
+test "the form asks about a sealed election that came while a finished count slept" {
+  set_time_limit(2m)
+  tab = open_small()
+  tab.click("No peeking")
+  tab.click("Skip to the end")
+  save_elsewhere(tab, small_by_seats(), hearing: :slept_through)
+  open_editor(tab)
+  expect tab.is_visible(question) and count_of(tab) == "8:00 pm | 0 | 0 | 500"
+}
+
+test "after a change of election, another tab's seal starts the count over, but this tab's doesn't" {
+  set_time_limit(2m)
+  tab = open_small()
+  save_elsewhere(tab, small_by_seats())
+  if each(true, false) {
+    seal_elsewhere(tab, true)
+    expect count_of(tab) == "8:00 pm | 0 | 0 | 500"
+  } else {
+    tab.click("No peeking")
+    expect count_of(tab) == "8:30 pm | 30 | 170 | 300"
+  }
 }
 
 type Swap = undo | form | link | elsewhere(hearing: Hearing, is_hidden: Bool)
