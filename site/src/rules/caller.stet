@@ -4,40 +4,34 @@
 pub type Side = amber | cyan
 pub type Verdict = open | called(Side) | tied
 
-// All that's known about a race at one moment of the night.
+// All that's known about a race at one moment of the night. To ask who leads, take its `standing`.
 pub data Returns { amber: Size, cyan: Size, uncounted: Size }
 
 pub fn Side.rival(self) -> Side {
   if self == :amber { :cyan } else { :amber }
 }
 
-pub fn Returns.votes(self, side: Side) -> Int {
-  if side == :amber { @amber } else { @cyan }
+// Who a margin favors, whether it's in ballots or in seats.
+pub fn side_ahead(amber_margin: Int) -> Side? {
+  claim (result == Side.amber) == (amber_margin > 0)
+  claim (result == Side.cyan) == (amber_margin < 0)
+
+  if amber_margin > 0 { Side.amber } else if amber_margin < 0 { Side.cyan } else { none }
 }
 
 pub fn Returns.counted(self) -> Int { @amber + @cyan }
 
-// This is negative for the side that's behind.
-pub fn Returns.lead(self, side: Side) -> Int {
-  claim result == if side == :amber { @amber - @cyan } else { @cyan - @amber }
-
-  @votes(side) - @votes(side.rival())
-}
-
-pub fn Returns.leader(self) -> Side? {
-  if @amber > @cyan { Side.amber } else if @cyan > @amber { Side.cyan } else { none }
-}
-
+// This is the brief's rule for a district. It shares no code with `Standing.verdict`, so that each
+// is a check on the other.
 pub fn call(returns: Returns) -> Verdict {
   claim (result == :called(:amber)) == (returns.amber - returns.cyan > returns.uncounted)
   claim (result == :called(:cyan)) == (returns.cyan - returns.amber > returns.uncounted)
   claim (result == :tied) == (returns.uncounted == 0 and returns.amber == returns.cyan)
 
-  match returns.leader() {
-    some(side) if returns.lead(side) > returns.uncounted => :called(side)
-    none if returns.uncounted == 0 => :tied
-    else => :open
-  }
+  Returns { amber, cyan, uncounted } = returns
+  if amber > cyan + uncounted { return :called(:amber) }
+  if cyan > amber + uncounted { return :called(:cyan) }
+  if uncounted == 0 { :tied } else { :open }
 }
 
 // Where a race stands, in whatever wins it: ballots or seats.
@@ -64,8 +58,8 @@ pub fn Returns.standing(self) -> Standing {
     amber: @amber,
     cyan: @cyan,
     undecided: @uncounted,
-    lowest: @lead(:amber) - @uncounted,
-    highest: @lead(:amber) + @uncounted,
+    lowest: @amber - @cyan - @uncounted,
+    highest: @amber - @cyan + @uncounted,
   }
 }
 
@@ -75,15 +69,14 @@ pub fn Standing.won(self, side: Side) -> Int {
 
 pub fn Standing.total(self) -> Int { @amber + @cyan + @undecided + @nobody }
 
+// This is negative for the side that's behind.
 pub fn Standing.lead(self, side: Side) -> Int {
   claim result == if side == :amber { @amber - @cyan } else { @cyan - @amber }
 
   @won(side) - @won(side.rival())
 }
 
-pub fn Standing.leader(self) -> Side? {
-  if @amber > @cyan { Side.amber } else if @cyan > @amber { Side.cyan } else { none }
-}
+pub fn Standing.leader(self) -> Side? { side_ahead(@lead(:amber)) }
 
 // A race is over once both ends of its band have the same result.
 pub fn Standing.verdict(self) -> Verdict {
@@ -91,11 +84,9 @@ pub fn Standing.verdict(self) -> Verdict {
   claim (result == :called(:cyan)) == (@lowest < 0 and @highest < 0)
   claim (result == :tied) == (@lowest == 0 and @highest == 0)
 
-  if outcome(@lowest) == outcome(@highest) { outcome(@lowest) } else { :open }
-}
-
-fn outcome(amber_margin: Int) -> Verdict {
-  if amber_margin > 0 { :called(:amber) } else if amber_margin < 0 { :called(:cyan) } else { :tied }
+  winner = side_ahead(@lowest)
+  if winner != side_ahead(@highest) { return :open }
+  if winner is some(side) { :called(side) } else { :tied }
 }
 
 // Whether counting more of the ballots, however they were cast, could turn `now` into `later`.
@@ -119,5 +110,5 @@ pub proof fn the_band_only_narrows(now: Returns, later: Returns) {
 pub proof fn the_band_is_just_the_possible_results(now: Returns, end: Returns) {
   require end.uncounted == 0 and end.amber + end.cyan == now.amber + now.cyan + now.uncounted
   claim can_become(now, end)
-    == (now.standing().lowest <= end.lead(:amber) <= now.standing().highest)
+    == (now.standing().lowest <= end.amber - end.cyan <= now.standing().highest)
 }

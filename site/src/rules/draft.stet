@@ -1,6 +1,6 @@
 // A draft is an election as it stands in the teacher's form, where anything may be half filled in.
 import unicode
-import ./caller { Side }
+import ./caller { Side, side_ahead }
 import ./election {
   Batch, Election, Kind, Name, Votes, max_batches_per_district, max_districts, max_name_length,
 }
@@ -124,8 +124,7 @@ pub fn Draft.seats_for(self, winner: Side?) -> Int {
 }
 
 fn DraftDistrict.winner(self) -> Side? {
-  lead = @batches.sum(batch => batch.votes(:amber) - batch.votes(:cyan))
-  if lead > 0 { Side.amber } else if lead < 0 { Side.cyan } else { none }
+  side_ahead(@batches.sum(batch => batch.votes(:amber) - batch.votes(:cyan)))
 }
 
 spec fn is_cast(typed: DraftBatch, district: Int, batches: [Batch]) -> Bool {

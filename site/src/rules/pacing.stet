@@ -36,7 +36,7 @@ pub fn Pace.order(self, night: Night, seats: List<Seats>) -> List<Batch> {
 // The best start of each length within one district.
 fn Pace.starts_in(self, batches: [Batch], seats: Seats, winner: Side?) -> List<Start> {
   // Only the winner's own ballots make a district safer. A tie waits for each district's winner.
-  side = winner else Night(batches, []).totals(:overall).leader() else Side.amber
+  side = winner else Night(batches, []).totals(:overall).standing().leader() else Side.amber
   night = Night(batches.sorted_by(batch => -@sign * batch.votes(side)), [])
   List.filled_by(night.end() + 1, moment => {
     standing = add_up([District { seats, returns: night.returns(:overall, moment) }])

@@ -1,6 +1,6 @@
 // The caller's sums for an election that's won by seats. Like the caller, this file is only told
 // each district's returns, so it has no way to look inside a batch.
-import ./caller { Returns, Side, Standing, Verdict, call, can_become }
+import ./caller { Returns, Side, Standing, Verdict, call, can_become, side_ahead }
 
 pub const max_seats = 99
 
@@ -10,7 +10,9 @@ pub data District { seats: Seats, returns: Returns }
 
 spec fn seats_where_lead_exceeds_uncounted(districts: [District], side: Side) -> Int {
   districts.sum(district => {
-    if district.returns.lead(side) > district.returns.uncounted { district.seats } else { 0 }
+    Returns { amber, cyan, uncounted } = district.returns
+    lead = if side == :amber { amber - cyan } else { cyan - amber }
+    if lead > uncounted { district.seats } else { 0 }
   })
 }
 
@@ -75,7 +77,11 @@ fn District.seats_if(self, verdict: Verdict) -> Int {
 
 // What the district adds to amber's margin in seats, if it ends with this margin in ballots.
 fn District.margin(self, in_ballots: Int) -> Int {
-  if in_ballots > 0 { @seats } else if in_ballots < 0 { -@seats } else { 0 }
+  match side_ahead(in_ballots) {
+    some(:amber) => @seats
+    some(:cyan) => -@seats
+    none => 0
+  }
 }
 
 pub proof fn no_casting_can_change_a_call(districts: [District], to_amber: [Int]) {

@@ -1,5 +1,5 @@
 // How the page puts the count into words.
-import ./caller { Returns, Standing, call }
+import ./caller { Returns, Standing, call, side_ahead }
 import ./calls { Tag }
 import ./election { Election, Race, Scoring }
 import ./night { Night }
@@ -40,9 +40,8 @@ pub fn margin(election: Election, scoring: Scoring, amber_lead: Int) -> Text {
 
   claim if amber_lead == 0 { result == "a tie" }
 
-  if amber_lead == 0 { return "a tie" }
-  leader = election.candidate(if amber_lead > 0 { :amber } else { :cyan })
-  "{leader} by {amount(scoring, amber_lead.abs())}"
+  side = side_ahead(amber_lead) else return "a tie"
+  "{election.candidate(side)} by {amount(scoring, amber_lead.abs())}"
 }
 
 pub fn headline(election: Election, standing: Standing, count: Returns) -> Text {
@@ -76,7 +75,7 @@ pub fn reason(count: Returns) -> Text {
     else => "No call: a lead of {gap} doesn't exceed {left} uncounted."
   }
 
-  lead = count.lead(:amber).abs().with_commas()
+  lead = count.standing().lead(:amber).abs().with_commas()
   uncounted = count.uncounted.with_commas()
   if count.uncounted == 0 { return "Every ballot is counted." }
   if call(count) == :open {
@@ -146,7 +145,7 @@ fn result_in_seats(election: Election, seats: Standing, count: Returns) -> Text 
 
   side = seats.leader() else return "Each candidate has {seats.amber.with_noun("seat")}."
   score = "{seats.won(side).with_noun("seat")} to {seats.won(side.rival()).with_commas()}"
-  if count.lead(side) < 0 {
+  if count.standing().lead(side) < 0 {
     return "{election.candidate(side)} won with fewer ballots, by {score}."
   }
 

@@ -28,7 +28,7 @@ fn row_for(district: Size) -> Row {
     seats: darkroom.election.seats.map(seats => seats[district]),
     amber: returns.amber,
     cyan: returns.cyan,
-    lead: returns.lead(:amber).abs(),
+    lead: returns.standing().lead(:amber).abs(),
     uncounted: returns.uncounted,
     call: words.desk_call(darkroom.election, darkroom.night, :district(district), playback.moment),
     winner,

@@ -57,7 +57,7 @@ view HungPrint(print: Print) {
   live night = Night(darkroom.election.batches, print.order)
   live scoring = darkroom.election.scoring(:overall)
   live outcome = @night.outcome(@scoring)
-  live totals = @night.totals(:overall)
+  live in_ballots = @night.outcome(:ballots(:overall))
   live chart = Chart {
     scoring: @scoring,
     timeline: story.timeline(@night, @scoring),
@@ -96,7 +96,7 @@ view HungPrint(print: Print) {
           <div class="ballots">
             <dt>"Ballots"</dt>
             for side in Side.all {
-              <Figure side={side} amount={@totals.votes(side).with_commas()}/>
+              <Figure side={side} amount={@in_ballots.won(side).with_commas()}/>
             }
           </div>
         }

@@ -50,7 +50,9 @@ pub view Scoreboard() {
       <h3>"Ballots"</h3>
     }
     <dl class="tallies">
-      for side in Side.all { <Tally side={side} number={@returns.votes(side)}/> }
+      for side in Side.all {
+        <Tally side={side} number={@returns.standing().won(side)}/>
+      }
       <div><dt>"Uncounted"</dt><dd>{@returns.uncounted.with_commas()}</dd></div>
     </dl>
     <figure>
