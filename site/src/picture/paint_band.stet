@@ -53,7 +53,7 @@ fn Chart.count_line(self, from: Int, to: Int) -> List<Point> {
   var line = List<Point>()
   for moment in from..=to {
     Standing { amber, cyan, .. } = @timeline[moment]
-    if @scoring is :seats(_) {
+    if @scoring.is_by_seats() {
       line.push(@margin_point(moment, amber - cyan))
     } else if amber + cyan > 0 {
       line.push(@point(moment, F64(amber) / F64(amber + cyan)))

@@ -12,7 +12,7 @@ fn verdict_brought(night: Night, scoring: Scoring, position: Size) -> Verdict {
   require position < night.end()
   claim result
     == if certain_at(night, scoring) == position + 1 {
-      night.outcome(scoring).verdict()
+      night.final_standing(scoring).verdict()
     } else {
       :open
     }
@@ -29,7 +29,7 @@ spec fn tags_due(election: Election, night: Night, position: Size) -> [Tag] {
   require position < night.end()
 
   district = Scoring.ballots(:district(night.order[position].district))
-  own: [Tag] = match night.outcome(district).verdict() {
+  own: [Tag] = match night.final_standing(district).verdict() {
     _ if certain_at(night, district) != position + 1 => []
     :called(side) => [:called(side)]
     else => [:tied]
@@ -90,7 +90,7 @@ proof fn a_call_so_far_is_no_spoiler(one: Night, other: Night, scoring: Scoring,
   require look_alike(one, other, now)
   claim if min(certain_at(one, scoring), certain_at(other, scoring)) <= now {
     certain_at(one, scoring) == certain_at(other, scoring)
-      and one.outcome(scoring).verdict() == other.outcome(scoring).verdict()
+      and one.final_standing(scoring).verdict() == other.final_standing(scoring).verdict()
   }
 
   the_story_so_far_is_no_spoiler(one, other, scoring, now)

@@ -15,7 +15,7 @@ test "the tags and the stops are at the moments of certainty" (
   var expected = List.filled(night.end(), List<Tag>())
   for at in reverse 0..races.size {
     if moments[at] == 0 { continue }
-    expected[moments[at] - 1].push(match night.outcome(:ballots(races[at])).verdict() {
+    expected[moments[at] - 1].push(match night.final_standing(:ballots(races[at])).verdict() {
       _ if races[at] == :overall => :certain
       :called(side) => :called(side)
       else => :tied

@@ -69,7 +69,9 @@ pub fn Challenge.describe(self, score: Int) -> Text {
 }
 
 // The winner. In a tie either side will do.
-fn favorite(night: Night, scoring: Scoring) -> Side { night.outcome(scoring).leader() else :amber }
+fn favorite(night: Night, scoring: Scoring) -> Side {
+  night.final_standing(scoring).leader() else :amber
+}
 
 fn solve(stunt: Stunt, night: Night, scoring: Scoring) -> List<Batch> {
   (side, lots) = (favorite(night, scoring), lots_of(night, scoring))

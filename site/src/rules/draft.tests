@@ -98,7 +98,7 @@ test "the seats that the form promises are those that every night ends with" (
   batches = first_batches_from(level + sketches[..min(sketches.size, 5)], 10)
   draft = Draft(five_districts(batches, weights) else panic("it has batches"))
   cast = draft.finish()
-  end = Night(cast.batches, ids).outcome(cast.scoring(:overall))
+  end = Night(cast.batches, ids).final_standing(cast.scoring(:overall))
   expect (draft.seats_for(Side.amber), draft.seats_for(Side.cyan), draft.seats_for(none))
     == (end.amber, end.cyan, end.nobody)
 }

@@ -75,8 +75,15 @@ pub fn Race.includes(self, batch: Batch) -> Bool {
   }
 }
 
-// What a race is won by: its own ballots, or the seats of all the districts.
+// What a race is won by: its own ballots, or the seats of all the districts. Views ask this, and
+// not the election's `seats`.
 pub type Scoring = ballots(Race) | seats(List<Seats>)
+
+pub fn Scoring.is_by_seats(self) -> Bool { self is :seats(_) }
+
+pub fn Scoring.seats_of(self, district: Size) -> Seats? {
+  if self is :seats(seats) { seats[district] } else { none }
+}
 
 pub fn Election.scoring(self, race: Race) -> Scoring {
   claim if race == :overall and @seats is some(seats) {

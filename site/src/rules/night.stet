@@ -82,7 +82,7 @@ pub fn Night.standing(self, scoring: Scoring, moment: Size) -> Standing {
   }
 }
 
-pub fn Night.outcome(self, scoring: Scoring) -> Standing { @standing(scoring, @end()) }
+pub fn Night.final_standing(self, scoring: Scoring) -> Standing { @standing(scoring, @end()) }
 
 fn amber_in(race: Race, batch: Batch) -> Int {
   if race.includes(batch) { batch.amber } else { 0 }
@@ -126,8 +126,8 @@ pub proof fn every_order_ends_with_the_same_totals(one: Night, other: Night, rac
 
 pub proof fn every_order_ends_with_the_same_seats(one: Night, other: Night, seats: List<Seats>) {
   require one.cast == other.cast
-  claim one.outcome(:seats(seats)) == other.outcome(:seats(seats))
-  claim one.outcome(:seats(seats)).undecided == 0
+  claim one.final_standing(:seats(seats)) == other.final_standing(:seats(seats))
+  claim one.final_standing(:seats(seats)).undecided == 0
 }
 
 pub proof fn no_seat_is_ever_lost_or_added(night: Night, seats: List<Seats>, moment: Size) {

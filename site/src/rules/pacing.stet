@@ -16,7 +16,7 @@ pub table Pace | sign: Int {
 data Start { batches: List<Batch>, progress: Int }
 
 pub fn Pace.order(self, night: Night, seats: List<Seats>) -> List<Batch> {
-  winner = night.outcome(:seats(seats)).leader()
+  winner = night.final_standing(:seats(seats)).leader()
 
   // Each start is the best of those with as many batches as its position in the list.
   var best: List<Start> = [Start { batches: [], progress: 0 }]

@@ -68,6 +68,6 @@ test "no order of a tie is certain sooner or later" (sketches: List<Sketch>) {
   })
 
   seats: List<Seats> = [3, 1, 3, 1]
-  expect Night(batches, []).outcome(:seats(seats)).verdict() == :tied
+  expect Night(batches, []).final_standing(:seats(seats)).verdict() == :tied
   expect moments(batches, seats) == moments_by_search(batches, seats)
 }

@@ -21,7 +21,7 @@ pub proof fn the_bands_close_on_the_result(night: Night, scoring: Scoring, now: 
 
   spec wide = timeline(night, scoring)[now]
   spec narrow = timeline(night, scoring)[later]
-  spec margin = night.outcome(scoring).lead(:amber)
+  spec margin = night.final_standing(scoring).lead(:amber)
   claim wide.lowest <= narrow.lowest <= margin <= narrow.highest <= wide.highest
 
   counting_narrows_the_band(night, scoring, now, later)
@@ -32,7 +32,7 @@ pub proof fn the_bands_close_on_the_result(night: Night, scoring: Scoring, now: 
 pub fn certain_at(night: Night, scoring: Scoring) -> Size {
   claim result <= night.end()
   claim night.standing(scoring, result).verdict() != :open
-  claim night.standing(scoring, result).verdict() == night.outcome(scoring).verdict()
+  claim night.standing(scoring, result).verdict() == night.final_standing(scoring).verdict()
   claim every earlier in 0..result { night.standing(scoring, earlier).verdict() == :open }
 
   for moment in 0..night.end() {
@@ -79,7 +79,7 @@ pub proof fn the_time_of_a_call_never_moves(
 pub proof fn a_race_stays_certain(night: Night, scoring: Scoring, now: Size) {
   require now <= night.end()
   claim if certain_at(night, scoring) <= now {
-    night.standing(scoring, now).verdict() == night.outcome(scoring).verdict()
+    night.standing(scoring, now).verdict() == night.final_standing(scoring).verdict()
       and called_by(night, scoring, now) == certain_at(night, scoring)
   } else {
     called_by(night, scoring, now) is none

@@ -49,11 +49,11 @@ test "a call has no time until it's made, and then keeps the one it had" {
 test "the same night tells another story in seats" {
   // South goes to Cyd at the first batch, and North to Ann at the third.
   night = Night(small_election().batches, [1, 2, 3, 4, 5])
-  (seats, leads, changes, certain) = each(
+  (scoring, leads, changes, certain) = each(
     (Scoring.seats([5, 2]), [3, 2], 1, 3),
     (Scoring.seats([2, 5]), [0, 5], 0, 1),
     (Scoring.seats([2, 2]), [0, 2], 0, 3),
   )
-  expect [Side.amber, Side.cyan].map(side => biggest_lead(night, seats, side)) == leads
-  expect lead_changes(night, seats) == changes and certain_at(night, seats) == certain
+  expect [Side.amber, Side.cyan].map(side => biggest_lead(night, scoring, side)) == leads
+  expect lead_changes(night, scoring) == changes and certain_at(night, scoring) == certain
 }

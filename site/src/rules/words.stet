@@ -24,7 +24,7 @@ pub fn amount(scoring: Scoring, number: Int) -> Text {
     :seats(_) => "{number.with_commas()} seats"
   }
 
-  if scoring is :seats(_) { number.with_noun("seat") } else { number.with_commas() }
+  if scoring.is_by_seats() { number.with_noun("seat") } else { number.with_commas() }
 }
 
 pub fn margin(election: Election, scoring: Scoring, amber_lead: Int) -> Text {
@@ -64,8 +64,18 @@ pub fn headline(election: Election, standing: Standing, count: Returns) -> Text 
   }
 }
 
-// The comparison that the caller makes.
-pub fn reason(count: Returns) -> Text {
+// The comparison that the caller makes, in whatever wins the race.
+pub fn reason(election: Election, scoring: Scoring, standing: Standing, count: Returns) -> Text {
+  claim result == match scoring {
+    :ballots(_) => reason_in_ballots(count)
+    :seats(_) => reason_in_seats(election, standing, count)
+  }
+
+  if scoring.is_by_seats() { return reason_in_seats(election, standing, count) }
+  reason_in_ballots(count)
+}
+
+pub fn reason_in_ballots(count: Returns) -> Text {
   spec gap = (max(count.amber, count.cyan) - min(count.amber, count.cyan)).with_commas()
   spec left = count.uncounted.with_commas()
   spec verdict = call(count)
@@ -85,57 +95,64 @@ pub fn reason(count: Returns) -> Text {
   "Called: a lead of {lead} exceeds {uncounted} uncounted."
 }
 
-// The comparison that the caller makes in seats. It isn't with all the undecided ones, since some
-// may be out of reach of the candidate who's behind.
-pub fn reason_in_seats(election: Election, seats: Standing, count: Returns) -> Text {
-  spec gap = (max(seats.amber, seats.cyan) - min(seats.amber, seats.cyan)).with_noun("seat")
-  spec against_amber = "the {(seats.amber - seats.cyan - seats.lowest).with_commas()} that {election.cyan_name} could still win"
-  spec against_cyan = "the {(seats.highest + seats.cyan - seats.amber).with_commas()} that {election.amber_name} could still win"
-  claim if seats.lowest <= seats.amber - seats.cyan <= seats.highest {
-    result == match seats.verdict() {
+// The lead isn't compared with all the undecided seats, since some may be out of reach of the
+// candidate who's behind.
+pub fn reason_in_seats(election: Election, standing: Standing, count: Returns) -> Text {
+  spec gap =
+    (max(standing.amber, standing.cyan) - min(standing.amber, standing.cyan)).with_noun("seat")
+  spec against_amber = "the {(standing.amber - standing.cyan - standing.lowest).with_commas()} that {election.cyan_name} could still win"
+  spec against_cyan = "the {(standing.highest + standing.cyan - standing.amber).with_commas()} that {election.amber_name} could still win"
+  claim if standing.lowest <= standing.amber - standing.cyan <= standing.highest {
+    result == match standing.verdict() {
       _ if count.uncounted == 0 =>
-        "Every ballot is counted. {result_in_seats(election, seats, count)}"
+        "Every ballot is counted. {result_in_seats(election, standing, count)}"
       :called(:amber) => "Called: a lead of {gap} exceeds {against_amber}."
       :called(:cyan) => "Called: a lead of {gap} exceeds {against_cyan}."
-      :tied => "Tied: each candidate has {seats.cyan.with_noun("seat")}, and none is undecided."
-      :open if seats.amber > seats.cyan =>
+      :tied => "Tied: each candidate has {standing.cyan.with_noun("seat")}, and none is undecided."
+      :open if standing.amber > standing.cyan =>
         "No call: a lead of {gap} doesn't exceed {against_amber}."
-      :open if seats.cyan > seats.amber => "No call: a lead of {gap} doesn't exceed {against_cyan}."
-      :open => "No call: neither leads in seats, with {seats.undecided.with_commas()} undecided."
+      :open if standing.cyan > standing.amber =>
+        "No call: a lead of {gap} doesn't exceed {against_cyan}."
+      :open => "No call: neither leads in seats, with {standing.undecided.with_commas()} undecided."
     }
   }
 
   if count.uncounted == 0 {
-    return "Every ballot is counted. {result_in_seats(election, seats, count)}"
+    return "Every ballot is counted. {result_in_seats(election, standing, count)}"
   }
 
-  if seats.verdict() == :tied {
-    return "Tied: each candidate has {seats.amber.with_noun("seat")}, and none is undecided."
+  if standing.verdict() == :tied {
+    return "Tied: each candidate has {standing.amber.with_noun("seat")}, and none is undecided."
   }
 
-  side = seats.leader()
-    else return "No call: neither leads in seats, with {seats.undecided.with_commas()} undecided."
+  side = standing.leader()
+    else return "No call: neither leads in seats, with {standing.undecided.with_commas()} undecided."
 
-  lead = seats.lead(side).with_noun("seat")
-  worst = if side == :amber { seats.lowest } else { -seats.highest }
-  in_reach = (seats.lead(side) - worst).with_commas()
+  lead = standing.lead(side).with_noun("seat")
+  worst = if side == :amber { standing.lowest } else { -standing.highest }
+  in_reach = (standing.lead(side) - worst).with_commas()
   threat = "the {in_reach} that {election.candidate(side.rival())} could still win"
-  if seats.verdict() == :open { return "No call: a lead of {lead} doesn't exceed {threat}." }
+  if standing.verdict() == :open { return "No call: a lead of {lead} doesn't exceed {threat}." }
   "Called: a lead of {lead} exceeds {threat}."
 }
 
-fn result_in_seats(election: Election, seats: Standing, count: Returns) -> Text {
-  spec most = max(seats.amber, seats.cyan).with_noun("seat")
-  spec fewest = min(seats.amber, seats.cyan).with_commas()
-  spec winner = if seats.amber > seats.cyan { election.amber_name } else { election.cyan_name }
-  spec has_fewer = if seats.amber > seats.cyan {
+fn result_in_seats(election: Election, standing: Standing, count: Returns) -> Text {
+  spec most = max(standing.amber, standing.cyan).with_noun("seat")
+  spec fewest = min(standing.amber, standing.cyan).with_commas()
+  spec winner = if standing.amber > standing.cyan {
+    election.amber_name
+  } else {
+    election.cyan_name
+  }
+
+  spec has_fewer = if standing.amber > standing.cyan {
     count.amber < count.cyan
   } else {
     count.cyan < count.amber
   }
 
   claim result
-    == if seats.amber == seats.cyan {
+    == if standing.amber == standing.cyan {
       "Each candidate has {most}."
     } else if has_fewer {
       "{winner} won with fewer ballots, by {most} to {fewest}."
@@ -143,8 +160,8 @@ fn result_in_seats(election: Election, seats: Standing, count: Returns) -> Text 
       "{winner} won by {most} to {fewest}."
     }
 
-  side = seats.leader() else return "Each candidate has {seats.amber.with_noun("seat")}."
-  score = "{seats.won(side).with_noun("seat")} to {seats.won(side.rival()).with_commas()}"
+  side = standing.leader() else return "Each candidate has {standing.amber.with_noun("seat")}."
+  score = "{standing.won(side).with_noun("seat")} to {standing.won(side.rival()).with_commas()}"
   if count.standing().lead(side) < 0 {
     return "{election.candidate(side)} won with fewer ballots, by {score}."
   }

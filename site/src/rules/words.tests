@@ -35,20 +35,20 @@ test "a margin in seats says seats, or 1 seat" {
 }
 
 test "ballots that have won no seat yet leave the race level" {
-  seats = Standing { amber: 0, cyan: 0, undecided: 2, lowest: -2, highest: 2 }
+  standing = Standing { amber: 0, cyan: 0, undecided: 2, lowest: -2, highest: 2 }
   count = Returns { amber: 0, cyan: 9, uncounted: 90 }
-  expect headline(small_election(), seats, count) == "Level, for now"
-  expect reason_in_seats(small_election(), seats, count)
+  expect headline(small_election(), standing, count) == "Level, for now"
+  expect reason_in_seats(small_election(), standing, count)
     == "No call: neither leads in seats, with 2 undecided."
 }
 
 test "a winner is said to have fewer ballots only if so, and only once all are counted" {
-  seats = Standing { amber: 0, cyan: 1, undecided: 0, nobody: 1, lowest: -1, highest: -1 }
+  standing = Standing { amber: 0, cyan: 1, undecided: 0, nobody: 1, lowest: -1, highest: -1 }
   (amber, uncounted, said) = each(
     (51, 0, "Every ballot is counted. Cyd won with fewer ballots, by 1 seat to 0."),
     (50, 0, "Every ballot is counted. Cyd won by 1 seat to 0."),
     (49, 0, "Every ballot is counted. Cyd won by 1 seat to 0."),
     (99, 1, "Called: a lead of 1 seat exceeds the 0 that Ann could still win."),
   )
-  expect reason_in_seats(small_election(), seats, Returns { amber, cyan: 50, uncounted }) == said
+  expect reason_in_seats(small_election(), standing, Returns { amber, cyan: 50, uncounted }) == said
 }

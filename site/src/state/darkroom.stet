@@ -16,6 +16,7 @@ live saved = storage.slot("darkroom", first_work(), on.outside_change: @history.
 live seal = storage.slot("sealed", false)
 
 pub live election = @saved.value.election
+pub live scoring = @election.scoring(:overall)
 pub live night = @saved.value.night(@saved.value.order)
 pub live challenges = challenges_for(@election)
 pub live prints = @saved.value.prints

@@ -13,10 +13,10 @@ pub view ChallengeList() {
     </header>
     if darkroom.challenges.is_empty() {
       <p class="muted">
-        if darkroom.election.seats is none {
-          "Every batch is evenly split, so there's no trick to play."
-        } else {
+        if darkroom.scoring.is_by_seats() {
           "Every district is tied, so there's no trick to play."
+        } else {
+          "Every batch is evenly split, so there's no trick to play."
         }
       </p>
     }

@@ -25,7 +25,7 @@ fn row_for(district: Size) -> Row {
   Row {
     index: district,
     name: darkroom.election.districts[district],
-    seats: darkroom.election.seats.map(seats => seats[district]),
+    seats: darkroom.scoring.seats_of(district),
     amber: returns.amber,
     cyan: returns.cyan,
     lead: returns.standing().lead(:amber).abs(),
@@ -45,7 +45,7 @@ pub view DistrictTable() {
     column("lead", "Lead", numeric: true),
     column("uncounted", "Uncounted", numeric: true),
     column("call", "Call", sortable: false),
-  ].filter(shown => shown.field != "seats" or darkroom.election.seats is not none)
+  ].filter(shown => shown.field != "seats" or darkroom.scoring.is_by_seats())
   live table = data_table.table(@rows, row => "{row.index}", @columns)
 
   <section aria-labelledby="desk-title">
@@ -54,7 +54,7 @@ pub view DistrictTable() {
         <h2 id="desk-title">"The caller's desk at {words.clock(playback.moment)}"</h2>
         <p>
           "A district is called only when its lead exceeds all its uncounted ballots."
-          if darkroom.election.seats is not none { " Its winner then takes all its seats." }
+          if darkroom.scoring.is_by_seats() { " Its winner then takes all its seats." }
         </p>
       </hgroup>
     </header>

@@ -3,7 +3,6 @@ import ../state/darkroom
 
 pub view Guide() {
   live per_grain = ballots_per_grain(darkroom.election)
-  live is_by_seats = darkroom.election.seats is not none
 
   <footer class="columns">
     <section>
@@ -23,7 +22,7 @@ pub view Guide() {
       <p>
         "Its top edge gives every uncounted ballot to {darkroom.election.amber_name}, and its bottom edge "
         "gives them all to {darkroom.election.cyan_name}. "
-        if @is_by_seats {
+        if darkroom.scoring.is_by_seats() {
           "For the whole election, it shows the margins in seats that those would bring, and its line "
           "follows the lead in seats won. "
         }
@@ -35,7 +34,7 @@ pub view Guide() {
       <p>
         "The caller knows how many ballots are uncounted, but never how they were cast. With no guesses "
         "to make, there are no calls to take back. "
-        if @is_by_seats {
+        if darkroom.scoring.is_by_seats() {
           "A district's winner takes all its seats when it's called, and a tied district's go to nobody. "
           "The election goes to whoever has the most seats. Equal seats are a tie, whoever has more ballots."
         } else {

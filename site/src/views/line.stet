@@ -55,14 +55,13 @@ pub view HangButton() {
 
 view HungPrint(print: Print) {
   live night = Night(darkroom.election.batches, print.order)
-  live scoring = darkroom.election.scoring(:overall)
-  live outcome = @night.outcome(@scoring)
-  live in_ballots = @night.outcome(:ballots(:overall))
+  live final = @night.final_standing(darkroom.scoring)
+  live final_in_ballots = @night.final_standing(:ballots(:overall))
   live chart = Chart {
-    scoring: @scoring,
-    timeline: story.timeline(@night, @scoring),
+    scoring: darkroom.scoring,
+    timeline: story.timeline(@night, darkroom.scoring),
     moment: @night.end(),
-    certain_at: story.certain_at(@night, @scoring),
+    certain_at: story.certain_at(@night, darkroom.scoring),
   }
 
   <article class="print" class.in-tray={darkroom.is_in_tray(print)}>
@@ -79,24 +78,27 @@ view HungPrint(print: Print) {
           for side in Side.all {
             <Figure
               side={side}
-              amount={words.amount(@scoring, story.biggest_lead(@night, @scoring, side))}
+              amount={words.amount(
+                darkroom.scoring,
+                story.biggest_lead(@night, darkroom.scoring, side),
+              )}
             />
           }
         </div>
         <div class="changes">
-          <dt>"Lead changes"</dt><dd>{story.lead_changes(@night, @scoring)}</dd>
+          <dt>"Lead changes"</dt><dd>{story.lead_changes(@night, darkroom.scoring)}</dd>
         </div>
         <div class="final">
           <dt>"Final count"</dt>
           for side in Side.all {
-            <Figure side={side} amount={words.amount(@scoring, @outcome.won(side))}/>
+            <Figure side={side} amount={words.amount(darkroom.scoring, @final.won(side))}/>
           }
         </div>
-        if @scoring is :seats(_) {
+        if darkroom.scoring.is_by_seats() {
           <div class="ballots">
             <dt>"Ballots"</dt>
             for side in Side.all {
-              <Figure side={side} amount={@in_ballots.won(side).with_commas()}/>
+              <Figure side={side} amount={@final_in_ballots.won(side).with_commas()}/>
             }
           </div>
         }

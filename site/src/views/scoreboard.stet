@@ -8,7 +8,6 @@ import ./band { Band }
 
 pub view Scoreboard() {
   live scoring = darkroom.election.scoring(playback.race)
-  live is_by_seats = @scoring is :seats(_)
   live standing = darkroom.night.standing(@scoring, playback.moment)
   live returns = darkroom.night.returns(playback.race, playback.moment)
   live chart = Chart {
@@ -36,17 +35,11 @@ pub view Scoreboard() {
       <h2 class="headline" aria-live="polite">
         {words.headline(darkroom.election, @standing, @returns)}
       </h2>
-      <p class="reason">
-        if @is_by_seats {
-          {words.reason_in_seats(darkroom.election, @standing, @returns)}
-        } else {
-          {words.reason(@returns)}
-        }
-      </p>
+      <p class="reason">{words.reason(darkroom.election, @scoring, @standing, @returns)}</p>
     </div>
-    if @is_by_seats {
+    if @scoring.is_by_seats() {
       <h3>"Seats"</h3>
-      <SeatTallies seats={@standing}/>
+      <SeatTallies standing={@standing}/>
       <h3>"Ballots"</h3>
     }
     <dl class="tallies">
@@ -60,7 +53,11 @@ pub view Scoreboard() {
       <figcaption>
         <p class="possible">{words.possible(darkroom.election, @scoring, @standing)}</p>
         <p class="share">
-          if @is_by_seats { "The lead in seats won" } else { "How the counted ballots are split" }
+          if @scoring.is_by_seats() {
+            "The lead in seats won"
+          } else {
+            "How the counted ballots are split"
+          }
           if not darkroom.is_sealed and not playback.is_over { " (dotted: still to come)" }
         </p>
       </figcaption>
@@ -68,12 +65,12 @@ pub view Scoreboard() {
   </section>
 }
 
-view SeatTallies(seats: Standing) {
+view SeatTallies(standing: Standing) {
   <dl class="seats">
-    for side in Side.all { <Tally side={side} number={seats.won(side)}/> }
-    <div><dt>"Undecided"</dt><dd>{seats.undecided.with_commas()}</dd></div>
-    if seats.nobody > 0 {
-      <div><dt>"Nobody"</dt><dd>{seats.nobody.with_commas()}</dd></div>
+    for side in Side.all { <Tally side={side} number={standing.won(side)}/> }
+    <div><dt>"Undecided"</dt><dd>{standing.undecided.with_commas()}</dd></div>
+    if standing.nobody > 0 {
+      <div><dt>"Nobody"</dt><dd>{standing.nobody.with_commas()}</dd></div>
     }
   </dl>
 }
