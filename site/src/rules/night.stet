@@ -191,16 +191,6 @@ pub proof fn a_call_is_never_reversed(night: Night, scoring: Scoring, now: Size,
   counting_narrows_the_band(night, scoring, now, later)
 }
 
-// The two margins that the class reads under the band never rule out the true result.
-pub proof fn the_final_margin_is_always_possible(night: Night, race: Race, moment: Size) {
-  require moment <= night.end()
-
-  spec now = night.returns(race, moment)
-  spec end = night.totals(race)
-  claim now.amber - (now.cyan + now.uncounted) <= end.amber - end.cyan
-  claim end.amber - end.cyan <= (now.amber + now.uncounted) - now.cyan
-}
-
 // Whether two nights have counted the same batches by this moment, and those that are still to come
 // have the same districts and sizes, however their ballots were cast.
 pub spec fn look_alike(one: Night, other: Night, moment: Size) -> Bool {

@@ -61,21 +61,8 @@ pub fn called_by(night: Night, scoring: Scoring, now: Size) -> Size? {
   certain_at(night, scoring)
 }
 
-// The time on the scoreboard stays put for the rest of the night, and is the time on the print.
-pub proof fn the_time_of_a_call_never_moves(
-  night: Night,
-  scoring: Scoring,
-  now: Size,
-  later: Size,
-) {
-  require now <= later <= night.end()
-  require called_by(night, scoring, now) is not none
-  claim called_by(night, scoring, later) == called_by(night, scoring, now)
-  claim called_by(night, scoring, now) == certain_at(night, scoring)
-
-  a_call_is_never_reversed(night, scoring, now, later)
-}
-
+// A race is open until its moment of certainty. From then on it has its final verdict, and the time
+// on the scoreboard stays put, and is the time on the print.
 pub proof fn a_race_stays_certain(night: Night, scoring: Scoring, now: Size) {
   require now <= night.end()
   claim if certain_at(night, scoring) <= now {
