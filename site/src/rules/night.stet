@@ -1,5 +1,8 @@
 // A night is one order in which to count an election's batches. A moment of the night is the number
 // of batches that have been counted by then.
+//
+// The code comes first, then the promises that README.md makes about it, and last the steps that
+// only other proofs use.
 import ./caller { Returns, Standing, can_become }
 import ./election { Batch, Race, Scoring, max_batches, max_votes }
 import ./seats { District, Seats, add_up, counting_only_settles_seats, the_lead_is_inside_the_band }
@@ -96,20 +99,7 @@ fn ballots_in(race: Race, batch: Batch) -> Int {
   if race.includes(batch) { batch.size() } else { 0 }
 }
 
-// A student who lists every batch once gets just that order.
-pub proof fn batches_are_counted_as_chosen(cast: [Batch], chosen: [Batch]) {
-  require cast.size <= max_batches and cast.all_distinct(batch => batch.id)
-  require is_permutation(chosen, cast)
-  claim Night(cast, chosen.map(batch => batch.id)).order == chosen
-}
-
-// Only a night's ids are saved, hung or sent in a link, and they bring back the same night.
-pub proof fn its_ids_bring_a_night_back(night: Night) {
-  require night.cast.all_distinct(batch => batch.id)
-  claim Night(night.cast, night.ids()) == night
-
-  batches_are_counted_as_chosen(night.cast, night.order)
-}
+// Promise: every counting order ends with the same totals
 
 pub proof fn the_totals_are_the_ballots_cast(night: Night, race: Race) {
   claim night.totals(race).amber
@@ -135,53 +125,7 @@ pub proof fn no_seat_is_ever_lost_or_added(night: Night, seats: List<Seats>, mom
   claim night.standing(:seats(seats), moment).total() == seats.sum()
 }
 
-pub proof fn nothing_is_won_before_the_count(night: Night, scoring: Scoring) {
-  claim night.standing(scoring, 0).amber == 0 and night.standing(scoring, 0).cyan == 0
-
-  if scoring is :seats(seats) {
-    prove every district in night.districts(seats, 0) { district.returns.counted() == 0 }
-  }
-}
-
-pub proof fn each_moment_counts_the_next_batch(night: Night, race: Race, moment: Size) {
-  require moment < night.order.size
-
-  spec batch = night.order[moment]
-  spec now = night.returns(race, moment)
-  spec next = night.returns(race, moment + 1)
-  claim if race.includes(batch) {
-    next.amber == now.amber + batch.amber and next.cyan == now.cyan + batch.cyan
-  } else {
-    next == now
-  }
-}
-
-pub proof fn counting_only_moves_ballots(night: Night, race: Race, now: Size, later: Size) {
-  require now <= later <= night.end()
-  claim can_become(night.returns(race, now), night.returns(race, later))
-
-  if now < later { counting_only_moves_ballots(night, race, now, later - 1) }
-}
-
-pub proof fn counting_narrows_the_band(night: Night, scoring: Scoring, now: Size, later: Size) {
-  require now <= later <= night.end()
-
-  spec wide = night.standing(scoring, now)
-  spec narrow = night.standing(scoring, later)
-  claim wide.lowest <= narrow.lowest <= narrow.lead(:amber) <= narrow.highest <= wide.highest
-
-  match scoring {
-    :ballots(race) => counting_only_moves_ballots(night, race, now, later)
-    :seats(seats) => {
-      prove every at in 0..seats.size {
-        can_become(night.returns(:district(at), now), night.returns(:district(at), later))
-      }
-
-      counting_only_settles_seats(night.districts(seats, now), night.districts(seats, later))
-      the_lead_is_inside_the_band(night.districts(seats, later))
-    }
-  }
-}
+// Promise: a call is never reversed
 
 pub proof fn a_call_is_never_reversed(night: Night, scoring: Scoring, now: Size, later: Size) {
   require now <= later <= night.end()
@@ -190,6 +134,8 @@ pub proof fn a_call_is_never_reversed(night: Night, scoring: Scoring, now: Size,
 
   counting_narrows_the_band(night, scoring, now, later)
 }
+
+// Promise: the caller never sees how uncounted ballots were cast
 
 // Whether two nights have counted the same batches by this moment, and those that are still to come
 // have the same districts and sizes, however their ballots were cast.
@@ -220,5 +166,75 @@ pub proof fn the_standing_is_no_spoiler(one: Night, other: Night, scoring: Scori
         one.returns(:district(at), moment) == other.returns(:district(at), moment)
       }
     }
+  }
+}
+
+// Promise: batches are counted in the order that was chosen
+
+// A student who lists every batch once gets just that order.
+pub proof fn batches_are_counted_as_chosen(cast: [Batch], chosen: [Batch]) {
+  require cast.size <= max_batches and cast.all_distinct(batch => batch.id)
+  require is_permutation(chosen, cast)
+  claim Night(cast, chosen.map(batch => batch.id)).order == chosen
+}
+
+// Only a night's ids are saved, hung or sent in a link, and they bring back the same night.
+pub proof fn its_ids_bring_a_night_back(night: Night) {
+  require night.cast.all_distinct(batch => batch.id)
+  claim Night(night.cast, night.ids()) == night
+
+  batches_are_counted_as_chosen(night.cast, night.order)
+}
+
+pub proof fn each_moment_counts_the_next_batch(night: Night, race: Race, moment: Size) {
+  require moment < night.order.size
+
+  spec batch = night.order[moment]
+  spec now = night.returns(race, moment)
+  spec next = night.returns(race, moment + 1)
+  claim if race.includes(batch) {
+    next.amber == now.amber + batch.amber and next.cyan == now.cyan + batch.cyan
+  } else {
+    next == now
+  }
+}
+
+// Steps toward other proofs, which promise users nothing of their own
+
+// This is for `counting_narrows_the_band`.
+pub proof fn counting_only_moves_ballots(night: Night, race: Race, now: Size, later: Size) {
+  require now <= later <= night.end()
+  claim can_become(night.returns(race, now), night.returns(race, later))
+
+  if now < later { counting_only_moves_ballots(night, race, now, later - 1) }
+}
+
+// This is for `a_call_is_never_reversed` and `story.the_bands_close_on_the_result`.
+pub proof fn counting_narrows_the_band(night: Night, scoring: Scoring, now: Size, later: Size) {
+  require now <= later <= night.end()
+
+  spec wide = night.standing(scoring, now)
+  spec narrow = night.standing(scoring, later)
+  claim wide.lowest <= narrow.lowest <= narrow.lead(:amber) <= narrow.highest <= wide.highest
+
+  match scoring {
+    :ballots(race) => counting_only_moves_ballots(night, race, now, later)
+    :seats(seats) => {
+      prove every at in 0..seats.size {
+        can_become(night.returns(:district(at), now), night.returns(:district(at), later))
+      }
+
+      counting_only_settles_seats(night.districts(seats, now), night.districts(seats, later))
+      the_lead_is_inside_the_band(night.districts(seats, later))
+    }
+  }
+}
+
+// This is for `story.biggest_lead`.
+pub proof fn nothing_is_won_before_the_count(night: Night, scoring: Scoring) {
+  claim night.standing(scoring, 0).amber == 0 and night.standing(scoring, 0).cyan == 0
+
+  if scoring is :seats(seats) {
+    prove every district in night.districts(seats, 0) { district.returns.counted() == 0 }
   }
 }

@@ -1,5 +1,8 @@
 // The story of a night is all that the counting order can change: who led, by how much, and when
 // the result became certain.
+//
+// Each claim here is a promise that README.md makes. Those that compare several calls come after
+// the code, and the steps toward them are at the end of night.stet.
 import ./caller { Side, Standing }
 import ./election { Scoring }
 import ./night {
@@ -13,19 +16,6 @@ pub fn timeline(night: Night, scoring: Scoring) -> List<Standing> {
   claim every moment in 0..=night.end() { result[moment] == night.standing(scoring, moment) }
 
   List.filled_by(night.end() + 1, moment => night.standing(scoring, moment))
-}
-
-// Each band that's drawn lies within all those before it, and has the final result inside it.
-pub proof fn the_bands_close_on_the_result(night: Night, scoring: Scoring, now: Size, later: Size) {
-  require now <= later <= night.end()
-
-  spec wide = timeline(night, scoring)[now]
-  spec narrow = timeline(night, scoring)[later]
-  spec margin = night.final_standing(scoring).lead(:amber)
-  claim wide.lowest <= narrow.lowest <= margin <= narrow.highest <= wide.highest
-
-  counting_narrows_the_band(night, scoring, now, later)
-  counting_narrows_the_band(night, scoring, later, night.end())
 }
 
 // The first moment at which the race is called, or can only be a tie.
@@ -59,35 +49,6 @@ pub fn called_by(night: Night, scoring: Scoring, now: Size) -> Size? {
 
   proof a_call_is_never_reversed(night, scoring, now, night.end())
   certain_at(night, scoring)
-}
-
-// A race is open until its moment of certainty. From then on it has its final verdict, and the time
-// on the scoreboard stays put, and is the time on the print.
-pub proof fn a_race_stays_certain(night: Night, scoring: Scoring, now: Size) {
-  require now <= night.end()
-  claim if certain_at(night, scoring) <= now {
-    night.standing(scoring, now).verdict() == night.final_standing(scoring).verdict()
-      and called_by(night, scoring, now) == certain_at(night, scoring)
-  } else {
-    called_by(night, scoring, now) is none
-  }
-
-  if certain_at(night, scoring) <= now {
-    a_call_is_never_reversed(night, scoring, certain_at(night, scoring), now)
-  }
-}
-
-// Neither the band so far nor the time of a call depends on how uncounted ballots were cast.
-pub proof fn the_story_so_far_is_no_spoiler(one: Night, other: Night, scoring: Scoring, now: Size) {
-  require look_alike(one, other, now)
-  claim timeline(one, scoring)[..now + 1] == timeline(other, scoring)[..now + 1]
-  claim called_by(one, scoring, now) == called_by(other, scoring, now)
-
-  prove every moment in 0..=now {
-    one.standing(scoring, moment) == other.standing(scoring, moment)
-  } by {
-    the_standing_is_no_spoiler(one, other, scoring, moment)
-  }
 }
 
 // This is 0 for a side that never leads.
@@ -136,4 +97,52 @@ pub fn lead_changes(night: Night, scoring: Scoring) -> Int {
   }
 
   changes
+}
+
+// Promise: the band narrows, and never rules out the result
+
+// Each band that's drawn lies within all those before it, and has the final result inside it.
+pub proof fn the_bands_close_on_the_result(night: Night, scoring: Scoring, now: Size, later: Size) {
+  require now <= later <= night.end()
+
+  spec wide = timeline(night, scoring)[now]
+  spec narrow = timeline(night, scoring)[later]
+  spec margin = night.final_standing(scoring).lead(:amber)
+  claim wide.lowest <= narrow.lowest <= margin <= narrow.highest <= wide.highest
+
+  counting_narrows_the_band(night, scoring, now, later)
+  counting_narrows_the_band(night, scoring, later, night.end())
+}
+
+// Promise: the moment of certainty never moves
+
+// A race is open until its moment of certainty. From then on it has its final verdict, and the time
+// on the scoreboard stays put, and is the time on the print.
+pub proof fn a_race_stays_certain(night: Night, scoring: Scoring, now: Size) {
+  require now <= night.end()
+  claim if certain_at(night, scoring) <= now {
+    night.standing(scoring, now).verdict() == night.final_standing(scoring).verdict()
+      and called_by(night, scoring, now) == certain_at(night, scoring)
+  } else {
+    called_by(night, scoring, now) is none
+  }
+
+  if certain_at(night, scoring) <= now {
+    a_call_is_never_reversed(night, scoring, certain_at(night, scoring), now)
+  }
+}
+
+// Promise: the story so far gives nothing away
+
+// Neither the band so far nor the time of a call depends on how uncounted ballots were cast.
+pub proof fn the_story_so_far_is_no_spoiler(one: Night, other: Night, scoring: Scoring, now: Size) {
+  require look_alike(one, other, now)
+  claim timeline(one, scoring)[..now + 1] == timeline(other, scoring)[..now + 1]
+  claim called_by(one, scoring, now) == called_by(other, scoring, now)
+
+  prove every moment in 0..=now {
+    one.standing(scoring, moment) == other.standing(scoring, moment)
+  } by {
+    the_standing_is_no_spoiler(one, other, scoring, moment)
+  }
 }
