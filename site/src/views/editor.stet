@@ -4,75 +4,40 @@ import widgets/dialog
 import ../rules/caller { Side }
 import ../rules/draft { Draft, DraftBatch, DraftDistrict, WonBy, blank }
 import ../rules/election { Kind, max_name_length }
+import ../rules/form { Form }
 import ../rules/invent { invent }
 import ../rules/sample { sample }
 import ../rules/words
+import ../state/casting
 import ../state/darkroom
-import ../state/playback
 
-// The teacher's form. Nothing in the darkroom changes until it's saved.
+// The teacher's form. Nothing in the darkroom changes until its ballots are cast.
 pub view Editor(on.close) {
-  var opened_on = darkroom.election
-  var draft = Draft(darkroom.election)
-  var untouched = Draft(darkroom.election)
-  var is_new = false
-  var has_tried_saving = false
-  live has_changes = @draft != @untouched
+  var form = Form(darkroom.election)
 
   task guard_changes {
-    run while @has_changes
+    run while @form.has_changes()
 
-    await router.ask_before_leaving("Discard your changes?")
+    await router.ask_before_leaving(casting.discard_question)
   }
 
-  fn may_discard() -> Bool {
-    if not @has_changes { return true }
-    await dialog.confirm("Discard your changes?", accept: "Discard", decline: "Keep editing")
-  }
-
-  action start_from(fresh: Draft) {
+  action start_over(fresh: Draft) {
     skip if running
 
-    if not await may_discard() { return }
-    @untouched = fresh
-    @draft = fresh
-    @is_new = true
-    @has_tried_saving = false
+    if await casting.may_discard(@form) { @form.start_over(fresh) }
   }
 
-  fn may_replace() -> Bool {
-    darkroom.catch_up()
-    detail = if darkroom.election != @opened_on {
-      "It was saved while this form was open, so the form doesn't have its changes."
-    } else if @is_new and darkroom.has_saved_work() {
-      "Its ballots, its counting order and any nights on the line will go."
-    } else {
-      return true
-    }
-
-    await dialog.confirm(
-      "Replace the election of {darkroom.election.place}?",
-      detail: detail,
-      accept: "Replace it",
-      decline: "Keep editing",
-    )
-  }
-
-  action save() {
+  action cast() {
     skip if running
 
-    @has_tried_saving = true
-    election = @draft.finish() catch _ { return }
-    if not await may_replace() { return }
-    if @is_new { darkroom.start_afresh(election) } else { darkroom.revise(election) }
-    playback.rewind()
-    await on.close()
+    election = @form.submit() else return
+    if await casting.cast(@form, election) { await on.close() }
   }
 
   action cancel() {
     skip if running
 
-    if await may_discard() { await on.close() }
+    if await casting.may_discard(@form) { await on.close() }
   }
 
   <dialog.AlertDialog
@@ -81,25 +46,25 @@ pub view Editor(on.close) {
     aria-labelledby="editor-title"
     on.close={cancel()}
   >
-    <form on.submit={save()}>
+    <form on.submit={cast()}>
       <header class="section-head">
         <h2 id="editor-title">"Invent an election"</h2>
         <div class="row">
           <span class="muted">"Start over from"</span>
-          <button type="button" class="small" on.click={start_from(blank(random_seed()))}>
+          <button type="button" class="small" on.click={start_over(blank(random_seed()))}>
             "A blank form"
           </button>
-          <button type="button" class="small" on.click={start_from(Draft(invent(random_seed())))}>
+          <button type="button" class="small" on.click={start_over(Draft(invent(random_seed())))}>
             "A surprise"
           </button>
-          <button type="button" class="small" on.click={start_from(Draft(sample))}>
+          <button type="button" class="small" on.click={start_over(Draft(sample))}>
             "The sample"
           </button>
         </div>
       </header>
-      <div class="fields"><Fields draft={edit @draft}/></div>
+      <div class="fields"><Fields draft={edit @form.draft}/></div>
       <footer>
-        <Summary draft={@draft} is_new={@is_new} shows_advice={@has_tried_saving}/>
+        <Summary form={@form}/>
         <button type="button" on.click={cancel()}>"Cancel"</button>
         <button class="primary">"Cast these ballots"</button>
       </footer>
@@ -109,7 +74,9 @@ pub view Editor(on.close) {
 
 fn random_seed() -> u16 { u16(Random.below(65_536)) }
 
-view Summary(draft: Draft, is_new: Bool, shows_advice: Bool) {
+view Summary(form: Form) {
+  draft = form.draft
+
   <div class="summary">
     <p class="totals">
       "Every night will end "
@@ -124,11 +91,11 @@ view Summary(draft: Draft, is_new: Bool, shows_advice: Bool) {
       " to "
       <strong class="cyan">{draft.votes(:cyan).with_commas()}</strong>
     </p>
-    if shows_advice and draft.advice() is some(advice) {
+    if form.advice() is some(advice) {
       <p class="danger" role="alert">{advice}</p>
     } else if not darkroom.prints.is_empty() {
       <p class="muted">
-        if is_new {
+        if form.is_started_over {
           "A new election clears the line."
         } else {
           "The nights on the line will be recounted."
