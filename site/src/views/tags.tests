@@ -64,5 +64,6 @@ test "a screen reader finds the tags in their batch's item, after its ballots" {
   tab = open_north_and_south(21)
   expect text_of(tab, ".film li:last-child :is(.votes, .tag)")
     == "0 to 21 | Called for Cyd | Certain"
+  expect tab.name_of(css(".film li:last-child > button")) == "Move South town"
   expect tab.count(css(".tag[aria-hidden], [aria-hidden] .tag")) == 0
 }
