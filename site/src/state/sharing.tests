@@ -1,4 +1,4 @@
-import test_tabs { BrowserTab, css, open_tab, wait }
+import test_tabs { BrowserTab, css, open_tab }
 import ../rules/election { Election }
 import ../rules/fixtures { sample_reversed, small_election, weighted_sample }
 import ../rules/invent { invent }

@@ -1,6 +1,6 @@
 import test_tabs { css }
 import ../rules/fixtures { north_and_south, weighted_sample }
-import ../rules/work { Print, Work }
+import ../rules/work { Work }
 import ./visit {
   click_label, fill_batch, film, is_within, open_editor, open_sample, open_small, open_with,
   saved_text, seat_tallies, tallies, text_of,
